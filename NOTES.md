@@ -1,0 +1,22 @@
+# Notes
+
+## Open questions
+- **What is a column?** In the usual grid, with hot streams above cold ones, every link crosses the
+  middle, so two links on one vertical line would hide each other. Here a column holds exchangers
+  that have no stream in common, and their links stand side by side in it.
+- **Which gap counts?** The streams run against each other, so an exchanger has two: hot inlet less
+  cold outlet, and hot outlet less cold inlet. The smaller one counts.
+- **Is a flag an error?** It's taken as a finding. The diagram is still drawn, even when the
+  temperatures cross, and the command succeeds.
+- **Are there heaters, coolers or split streams?** The spec has none. Steam or cooling water can be
+  listed as one more stream.
+
+## Rules that must always hold
+1. Every exchanger is on exactly one hot stream and one cold stream, and moves the same heat on both.
+2. Each stream meets its exchangers in the order that I listed: hot ones from left to right, and
+   cold ones from right to left.
+3. Every temperature follows from the stream's start, its heat per degree and the heat moved so far.
+4. An exchanger is flagged if its gap at either end is below my minimum, however slightly, and never
+   otherwise.
+5. A link is vertical unless my orders conflict, and is bent only if it couldn't be straightened.
+6. I can read the diagram: no label is covered, and no link hides another.
