@@ -1,0 +1,127 @@
+// Reads the engineer's description of a plant. README.md shows the format.
+import unicode
+import ./plant { Entry, Listing, Mistake, NonNegative, Number, Plant, Positive, Side }
+
+// These only label the numbers. Nothing is converted.
+pub data Units { temperature: Text = "°C", heat: Text = "kW" }
+
+pub data PlantFile { title: Text?, units: Units, minimum_gap: NonNegative?, plant: Plant }
+
+// A stream whose lines are still being read.
+data OpenStream {
+  line: Int,
+  name: Text,
+  side: Side,
+  start: Number? = none,
+  per_degree: Positive? = none,
+  entries: List<Entry> = [],
+}
+
+data Reader {
+  title: Text? = none,
+  units: Units? = none,
+  minimum_gap: NonNegative? = none,
+  streams: List<OpenStream> = [],
+}
+
+// A line that isn't blank or a comment. `values` are the words after the first.
+data Line { number: Int, keyword: Str, values: [Str] }
+
+fn Line.mistake(self, message: Str) -> Mistake { Mistake { line: @number, message } }
+
+fn Line.name(self) -> Text {
+  if @values.is_empty() { fail @mistake("expected a name after {@keyword}") }
+  @values.join(" ")
+}
+
+fn Line.read_number(self, word: Str) -> Number {
+  Number.read(word)
+    else fail @mistake("{word} isn't a number of up to 12 digits before the point and 6 after it")
+}
+
+fn Line.only_number(self) -> Number {
+  [word] = @values else fail @mistake("expected one number after {@keyword}")
+  @read_number(word)
+}
+
+fn Line.entry(self) -> Entry {
+  if @values.size < 2 {
+    fail @mistake("expected an exchanger's name, and then its heat")
+  }
+
+  last = @values.size - 1
+  heat = NonNegative.of(@read_number(@values[last]))
+    else fail @mistake("an exchanger's heat can't be negative")
+  Entry { name: @values[..last].join(" "), heat, line: @number }
+}
+
+fn set_once<T>(edit setting: T?, take value: T, line: Line) {
+  if setting is not none { fail line.mistake("{line.keyword} is given twice") }
+  setting = value
+}
+
+fn Reader.stream_of(self, line: Line) -> edit OpenStream fails Mistake {
+  if @streams.is_empty() {
+    fail line.mistake("{line.keyword} has to follow a hot or cold line")
+  }
+
+  @streams[@streams.size - 1]
+}
+
+fn Reader.read_line(edit self, line: Line) {
+  if Side.from_name(line.keyword) is some(side) {
+    return @streams.push(OpenStream { line: line.number, name: line.name(), side })
+  }
+
+  match line.keyword {
+    "title" => set_once(edit @title, line.name(), line)
+    "units" => {
+      [temperature, heat] =
+        line.values else fail line.mistake("expected a unit of temperature and a unit of heat")
+      set_once(edit @units, Units { temperature, heat }, line)
+    }
+    "minimum-gap" => {
+      gap = NonNegative.of(line.only_number()) else fail line.mistake("the gap can't be negative")
+      set_once(edit @minimum_gap, gap, line)
+    }
+    "start" => set_once(edit @stream_of(line).start, line.only_number(), line)
+    "per-degree" => {
+      per_degree = Positive.of(line.only_number())
+        else fail line.mistake("the heat per degree has to be above 0")
+      set_once(edit @stream_of(line).per_degree, per_degree, line)
+    }
+    "exchanger" => @stream_of(line).entries.push(line.entry())
+    else => fail line.mistake(
+      "expected title, units, minimum-gap, hot, cold, start, per-degree or exchanger, "
+        + "but found {line.keyword}"
+    )
+  }
+}
+
+fn OpenStream.lacks(self, keyword: Str) -> Mistake {
+  Mistake { line: @line, message: "{@name} has no {keyword} line" }
+}
+
+fn OpenStream.finish(self) -> Listing {
+  start = @start else fail @lacks("start")
+  per_degree = @per_degree else fail @lacks("per-degree")
+  Listing { name: @name, side: @side, start, per_degree, entries: @entries }
+}
+
+pub fn parse(text: Str) -> PlantFile {
+  var reader = Reader {}
+  for index, line in text.lines() {
+    words = unicode.words(line)
+    if words.is_empty() or words[0].starts_with("#") { continue }
+    reader.read_line(Line { number: index + 1, keyword: words[0], values: words[1..] })
+  }
+
+  if reader.streams.is_empty() { fail Mistake { line: 1, message: "no streams are listed" } }
+
+  PlantFile {
+    title: reader.title,
+    units: reader.units else Units {},
+    minimum_gap: reader.minimum_gap,
+    plant: Plant.join(reader.streams.map(stream => stream.finish())),
+  }
+}

@@ -1,0 +1,62 @@
+import ./plant { Stream }
+
+const sample = """
+  # A comment
+  title Juice  line #2
+  units °F Btu/h
+  minimum-gap 7.5
+
+  hot Pasteurized juice
+    start 203
+    per-degree 1.5e3
+    exchanger Regenerator #1 600
+  cold Glycol
+    exchanger Regenerator #1 600.0
+    per-degree 0.25
+    start -4
+  """
+
+test "every kind of line is read, whatever the line endings" {
+  file = parse(each(sample, "\u{feff}" + sample.replace("\n", "\r\n")))
+  expect file.title == "Juice line #2" and file.minimum_gap == 7.5
+  expect file.units == Units { temperature: "°F", heat: "Btu/h" }
+  expect file.plant.streams == [
+    Stream { name: "Pasteurized juice", side: :hot, start: 203, per_degree: 1500, exchangers: [0] },
+    Stream { name: "Glycol", side: :cold, start: -4, per_degree: 0.25, exchangers: [0] },
+  ]
+  expect file.plant.exchangers.map(each => (each.name, each.heat)) == [("Regenerator #1", 600)]
+}
+
+test "one stream is enough" {
+  file = parse("cold Water\nstart 5\nper-degree 1")
+  expect file.title is none and file.minimum_gap is none and file.units == Units {}
+}
+
+fn refusal(text: Str) -> Text {
+  _ = parse(text) catch mistake { return "{mistake.line}: {mistake.message}" }
+  "accepted"
+}
+
+test "a mistake is reported with its line" {
+  expect refusal("# Nothing\n") == "1: no streams are listed"
+  expect refusal("\nwarm A").starts_with("2: expected title, units,")
+  expect refusal("hot") == "1: expected a name after hot"
+  expect refusal("start 5") == "1: start has to follow a hot or cold line"
+  expect refusal("units K") == "1: expected a unit of temperature and a unit of heat"
+  expect refusal("title A\ntitle B") == "2: title is given twice"
+  expect refusal("hot A\nstart 5\nstart 5") == "3: start is given twice"
+  expect refusal("hot A\nstart 5 C") == "2: expected one number after start"
+  expect refusal("hot A\nper-degree 1") == "1: A has no start line"
+  expect refusal("hot A\nstart 1") == "1: A has no per-degree line"
+  expect refusal("hot A\nexchanger 5") == "2: expected an exchanger's name, and then its heat"
+  expect refusal("hot A\nstart 1\nper-degree 1\nexchanger E 5") == "4: E isn't on any cold stream"
+}
+
+test "a number that's out of range is refused" {
+  expect refusal("minimum-gap -1") == "1: the gap can't be negative"
+  expect refusal("hot A\nper-degree 0") == "2: the heat per degree has to be above 0"
+  expect refusal("hot A\nexchanger E -1") == "2: an exchanger's heat can't be negative"
+  word = each("1,5", "NaN", "1e13", "0.0000001")
+  expect refusal("hot A\nstart {word}")
+    == "2: {word} isn't a number of up to 12 digits before the point and 6 after it"
+}
