@@ -1,10 +1,9 @@
 // These tests run the real main on a simulated machine.
 import server/scenarios { CommandResult, run_command }
-
-const orange_juice: Str = embed "../examples/orange-juice.txt"
+import ./samples
 
 fn with_tool(scene: fn()) {
-  scenarios.run(main, autostart: false, files: [("plant.txt", orange_juice)], scene)
+  scenarios.run(main, autostart: false, files: [("plant.txt", samples.orange_juice_text)], scene)
 }
 
 fn refused(exit_code: Int, message: Str) -> CommandResult {
@@ -14,7 +13,7 @@ fn refused(exit_code: Int, message: Str) -> CommandResult {
 test "a plant is read from a file or from standard input" with scenarios {
   with_tool(() => {
     expect run_command("plant.txt").exit_code == 0
-    expect run_command("-", input: orange_juice) == run_command("plant.txt")
+    expect run_command("-", input: samples.orange_juice_text) == run_command("plant.txt")
   })
 }
 

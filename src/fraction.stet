@@ -1,0 +1,53 @@
+// Exact fractions. A temperature such as 90 - 100/3 has no exact decimal or float, and rounding it
+// could move a gap to the wrong side of the minimum.
+import big { Integer }
+import ./plant { Number }
+
+pub const units_in_one = 1_000_000  // A Number counts in millionths.
+
+pub type Fraction { pub readonly top: Integer, pub readonly bottom: Integer }
+  claim @bottom.value() > 0
+
+pub fn Fraction.new(take top: Integer, take bottom: Integer) -> Fraction {
+  proved require bottom.value() > 0
+
+  Fraction { top, bottom }
+}
+
+pub fn Fraction.of(number: Number) -> Fraction {
+  Fraction(Integer.from_int(number.units), Integer.from_int(units_in_one))
+}
+
+pub fn Fraction.minus(self, other: Fraction) -> Fraction {
+  Fraction(@top.mul(other.bottom).sub(other.top.mul(@bottom)), @bottom.mul(other.bottom))
+}
+
+pub fn Fraction.is_below(self, other: Fraction) -> Bool {
+  claim result == (@top.value() * other.bottom.value() < other.top.value() * @bottom.value())
+
+  @top.mul(other.bottom).compare(other.top.mul(@bottom)) < 0
+}
+
+// The nearest decimal with this many places. A tie goes away from 0.
+fn Fraction.rounded(self, places: Size) -> Fraction {
+  scale = Integer.from_int(10).pow(places)
+  top = @top.mul(scale).div_rounded(@bottom, :half_up) else panic("the bottom is above 0")
+  Fraction(top, scale)
+}
+
+// Rounds to two places, or to more if that's needed to stay on the same side of each limit. So a
+// gap of 9.999 isn't shown as 10 when the minimum is 10.
+pub fn Fraction.text(self, limits: [Number] = []) -> Text {
+  var places: Size = 2
+  while limits.any(limit => {
+    @rounded(places).is_below(Fraction.of(limit)) != @is_below(Fraction.of(limit))
+  }) {
+    places += 1
+  }
+
+  top = @rounded(places).top
+  digits = top.abs().decimal().pad_start(places + 1, '0')
+  point = digits.size - places
+  sign = if top.negative { "-" } else { "" }
+  "{sign}{digits[..point]}.{digits[point..]}".without_trailing_zeros()
+}
