@@ -1,16 +1,18 @@
-// heatgrid FILE
+// heatgrid FILE [--minimum-gap DEGREES]
 import cli
 import io
 import system
-import ./plant { Mistake }
+import ./plant { Mistake, NonNegative }
 import ./plant_file { PlantFile }
+import ./thermal { Balance }
 
 // Checks a plant's streams and heat exchangers.
 data Options {
-  file: cli.FileOrDash,  // the plant, or - for standard input
+  file: cli.FileOrDash,       // the plant, or - for standard input
+  minimum_gap: NonNegative?,  // flag any smaller gap. This overrides the plant's minimum-gap line
 }
 
-Options is cli.Cli { file as "FILE" }
+Options is cli.Cli { file as "FILE", minimum_gap as "--minimum-gap DEGREES" }
 
 table Trouble | exit_code: u8 {
   bad_plant   | 1
@@ -30,7 +32,26 @@ fn read_plant(file: cli.FileOrDash) -> PlantFile {
   }
 }
 
-fn run(options: Options) { _ = read_plant(options.file) }
+fn warn_of_flags(file: PlantFile, balance: Balance) {
+  unit = file.units.temperature
+  for id, gap in balance.gaps {
+    if not gap.is_flagged { continue }
+    message =
+      "{file.plant.exchangers[id].name} has a gap of {gap.text(balance.minimum_gap)} {unit}, "
+        + "below the minimum of {plant.number_text(balance.minimum_gap)} {unit}"
+    Log.line("heatgrid: {system.unquoted_line(message)}")
+  }
+}
+
+fn run(options: Options) {
+  file = read_plant(options.file)
+  minimum_gap = options.minimum_gap else file.minimum_gap else fail Failure {
+    trouble: :bad_plant,
+    message: "the plant has no minimum-gap line, so add one or pass --minimum-gap",
+  }
+
+  warn_of_flags(file, thermal.balance(file.plant, minimum_gap))
+}
 
 fn main() -> u8 {
   options = cli.read<Options>("heatgrid") catch e { return cli.report(e) }

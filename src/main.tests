@@ -24,3 +24,15 @@ test "a plant that can't be used is refused" with scenarios {
     expect run_command("x") == refused(2, "\"x\": no such file or folder")
   })
 }
+
+test "flagged exchangers are listed, by the plant's minimum or the option's" with scenarios {
+  with_tool(() => {
+    expect run_command("plant.txt").stderr
+      == "heatgrid: E4 has a gap of 7.17 °C, below the minimum of 8 °C\n"
+    expect run_command("plant.txt --minimum-gap 7").stderr == ""
+    expect run_command("plant.txt --minimum-gap 10.5").stderr.lines().size == 2
+    expect run_command("plant.txt --minimum-gap=-1").exit_code == 2
+    expect run_command("-", input: "hot A\nstart 1\nper-degree 1")
+      == refused(1, "the plant has no minimum-gap line, so add one or pass --minimum-gap")
+  })
+}

@@ -1,7 +1,7 @@
-// The temperatures along each stream.
+// The temperatures along each stream, and the gap across each exchanger.
 import big { Integer }
 import ./fraction { Fraction, units_in_one }
-import ./plant { Plant, Stream }
+import ./plant { Exchanger, NonNegative, Number, Plant, Stream }
 
 // The heat that a stream has gained in its first `count` exchangers, in millionths. For a hot
 // stream that's negative.
@@ -16,14 +16,16 @@ spec fn is_temperature(temperature: Fraction, stream: Stream, gained: Int) -> Bo
     and temperature.bottom.value() == stream.per_degree.units * 1_000_000
 }
 
-// A stream's starting temperature, and then its temperature after each of its exchangers.
-pub fn temperatures(plant: Plant, index: Size) -> List<Fraction> {
-  require index < plant.streams.size
-  spec listed = plant.streams[index]
-  claim result.size == listed.exchangers.size + 1
-  claim every count, temperature in result {
-    is_temperature(temperature, listed, heat_gained(plant, listed, count))
+spec fn are_temperatures(found: [Fraction], plant: Plant, stream: Stream) -> Bool {
+  found.size == stream.exchangers.size + 1 and every count, temperature in found {
+    is_temperature(temperature, stream, heat_gained(plant, stream, count))
   }
+}
+
+// A stream's starting temperature, and then its temperature after each of its exchangers.
+fn temperatures_along(plant: Plant, index: Size) -> List<Fraction> {
+  require index < plant.streams.size
+  claim are_temperatures(result, plant, plant.streams[index])
 
   stream = plant.streams[index]
   per_degree = Integer.from_int(stream.per_degree.units)
@@ -42,4 +44,72 @@ pub fn temperatures(plant: Plant, index: Size) -> List<Fraction> {
   }
 
   found
+}
+
+// Says that hot - cold < limit, with both sides multiplied by the denominators.
+spec fn is_closer(hot: Fraction, cold: Fraction, limit: Number) -> Bool {
+  (hot.top.value() * cold.bottom.value() - cold.top.value() * hot.bottom.value()) * 1_000_000
+    < limit.units * (hot.bottom.value() * cold.bottom.value())
+}
+
+// The streams run against each other, so each one's inlet faces the other's outlet.
+spec fn has_closer_end(
+  temperatures: [List<Fraction>],
+  exchanger: Exchanger,
+  limit: Number,
+) -> Bool {
+  hot = temperatures[exchanger.hot.stream]
+  cold = temperatures[exchanger.cold.stream]
+  is_closer(hot[exchanger.hot.position], cold[exchanger.cold.position + 1], limit)
+    or is_closer(hot[exchanger.hot.position + 1], cold[exchanger.cold.position], limit)
+}
+
+// `smallest` is the lesser of the gaps at an exchanger's two ends.
+pub data Gap { smallest: Fraction, is_flagged: Bool }
+
+// Whether heat would have to flow from the colder stream to the warmer one.
+pub fn Gap.is_crossed(self) -> Bool { @smallest.is_below(Fraction.of(0)) }
+
+pub fn Gap.text(self, minimum: NonNegative) -> Text { @smallest.text(limits: [minimum, 0]) }
+
+fn gap_across(
+  exchanger: Exchanger,
+  hot: [Fraction],
+  cold: [Fraction],
+  minimum: NonNegative,
+) -> Gap {
+  require exchanger.hot.position + 1 < hot.size, exchanger.cold.position + 1 < cold.size
+
+  left = hot[exchanger.hot.position].minus(cold[exchanger.cold.position + 1])
+  right = hot[exchanger.hot.position + 1].minus(cold[exchanger.cold.position])
+  is_flagged = left.is_below(Fraction.of(minimum)) or right.is_below(Fraction.of(minimum))
+  Gap { smallest: if left.is_below(right) { left } else { right }, is_flagged }
+}
+
+// A list of temperatures for each of a plant's streams, and a gap for each of its exchangers.
+pub data Balance { minimum_gap: NonNegative, temperatures: List<List<Fraction>>, gaps: List<Gap> }
+
+pub fn balance(plant: Plant, minimum_gap: NonNegative) -> Balance {
+  claim result.temperatures.size == plant.streams.size and result.gaps.size == plant.exchangers.size
+  claim every index, stream in plant.streams {
+    are_temperatures(result.temperatures[index], plant, stream)
+  }
+
+  claim every id, exchanger in plant.exchangers {
+    result.gaps[id].is_flagged == has_closer_end(result.temperatures, exchanger, minimum_gap)
+  }
+
+  // Whatever the minimum, an exchanger that would have to move heat uphill never goes unflagged.
+  claim every id, exchanger in plant.exchangers {
+    result.gaps[id].is_flagged or not has_closer_end(result.temperatures, exchanger, 0)
+  }
+
+  by_stream = List.filled_by(plant.streams.size, index => temperatures_along(plant, index))
+  gaps = plant.exchangers.map(exchanger => {
+    hot = by_stream[exchanger.hot.stream]
+    cold = by_stream[exchanger.cold.stream]
+    gap_across(exchanger, hot, cold, minimum_gap)
+  })
+
+  Balance { minimum_gap, temperatures: by_stream, gaps }
 }
