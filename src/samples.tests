@@ -1,5 +1,5 @@
 // Plants that several modules' tests use.
-import ./plant { Entry, Listing, NonNegative, Number, Plant, Positive }
+import ./plant { Entry, Listing, NonNegative, Number, Plant, Positive, Side }
 import ./plant_file
 
 pub const orange_juice_text: Str = embed "../examples/orange-juice.txt"
@@ -13,4 +13,38 @@ pub fn pair(hot: (Number, Positive), cold: (Number, Positive), heat: NonNegative
     Listing { name: "Hot", side: :hot, start: hot.0, per_degree: hot.1, entries },
     Listing { name: "Cold", side: :cold, start: cold.0, per_degree: cold.1, entries },
   ])
+}
+
+fn listing(side: Side, names: [Str]) -> Listing {
+  Listing {
+    name: side.name,
+    side,
+    start: if side is :hot { 150 } else { 10 },
+    per_degree: 3,
+    entries: names.map(name => Entry { name, heat: 70, line: 1 }),
+  }
+}
+
+// Each stream is given as the names of its exchangers, in the order that it meets them.
+pub fn with_orders(hot: [Str], cold: [Str]) -> Plant {
+  Plant.join(
+    hot.map(order => listing(:hot, order.words().list()))
+      + cold.map(order => listing(:cold, order.words().list()))
+  )
+}
+
+// An exchanger of a generated plant. It picks two streams, and a place in the cold one's order.
+pub data Pick { hot: u8, cold: u8, place: u8 }
+
+pub fn generated(picks: [Pick], streams_per_side: Size = 3) -> Plant {
+  var hot = List.filled(streams_per_side, List<Text>()), cold = copy hot
+  for id, pick in picks {
+    hot[Int(pick.hot) % streams_per_side].push("E{id}")
+    edit order = cold[Int(pick.cold) % streams_per_side]
+    order.insert(Int(pick.place) % (order.size + 1), "E{id}")
+  }
+
+  hot_orders = hot.map(names => names.join(" "))
+  cold_orders = cold.map(names => names.join(" "))
+  with_orders(hot_orders.map(order => order[..]), cold_orders.map(order => order[..]))
 }

@@ -1,0 +1,82 @@
+// Packs exchangers into columns, which are numbered from the left.
+import ./plant { Exchanger, Plant }
+import ./sweep { next_end, rank }
+
+// The columns of an exchanger's two ends.
+pub data Link { hot: Size, cold: Size }
+
+pub fn Link.is_bent(self) -> Bool { @hot != @cold }
+
+// A hot stream meets its exchangers from left to right, and a cold one from right to left.
+pub spec fn keeps_order(plant: Plant, links: [Link]) -> Bool {
+  links.size == plant.exchangers.size and every stream in plant.streams {
+    every position in 1..stream.exchangers.size {
+      earlier = links[stream.exchangers[position - 1]]
+      later = links[stream.exchangers[position]]
+      if stream.side is :hot { earlier.hot < later.hot } else { earlier.cold > later.cold }
+    }
+  }
+}
+
+// `placed` has the columns of each stream's ends so far, from the left.
+fn is_ready(plant: Plant, may_bend: [Bool], placed: [List<Size>], stream: Size) -> Bool {
+  end = next_end(plant, stream, placed[stream].size) else return false
+  may_bend[end.exchanger] or placed[end.other_stream].size == end.other_rank
+}
+
+fn add_column(edit placed: List<List<Size>>, ready: [Bool], column: Size) {
+  require ready.size == placed.size
+  claim placed.size == ready.size and every stream, row in placed {
+    row == if ready[stream] { (old placed)[stream] + [column] } else { (old placed)[stream] }
+  }
+
+  for stream, edit row in placed {
+    if ready[stream] { row.push(column) }
+  }
+}
+
+spec fn rises_below(row: [Size], limit: Int) -> Bool {
+  (every at in 0..row.size { row[at] < limit })
+    and every at in 1..row.size { row[at - 1] < row[at] }
+}
+
+// Either both of the exchanger's ends are placed, in one column, or neither is.
+spec fn is_level(plant: Plant, placed: [List<Size>], exchanger: Exchanger) -> Bool {
+  placed[exchanger.hot.stream].get(rank(plant, exchanger.hot))
+    == placed[exchanger.cold.stream].get(rank(plant, exchanger.cold))
+}
+
+// Puts each end as far to the left as its streams' orders allow. Returns none if they conflict, so
+// that more links would have to bend.
+pub fn pack(plant: Plant, may_bend: [Bool]) -> List<Link>? {
+  require may_bend.size == plant.exchangers.size
+  claim if result is some(links) {
+    keeps_order(plant, links) and every id, link in links { may_bend[id] or link.hot == link.cold }
+  }
+
+  var placed = List.filled(plant.streams.size, List<Size>()), column: Size = 0
+  loop {
+    invariant placed.size == plant.streams.size
+    invariant every index, row in placed {
+      row.size <= plant.streams[index].exchangers.size and rises_below(row, column)
+    }
+
+    invariant every id, exchanger in plant.exchangers {
+      may_bend[id] or is_level(plant, placed, exchanger)
+    }
+
+    ready = List.filled_by(placed.size, stream => is_ready(plant, may_bend, placed, stream))
+    if not ready.has(true) { break }
+    add_column(edit placed, ready, column)
+    column += 1
+  }
+
+  for index, stream in plant.streams {
+    if placed[index].size < stream.exchangers.size { return none }
+  }
+
+  plant.exchangers.map(exchanger => Link {
+    hot: placed[exchanger.hot.stream][rank(plant, exchanger.hot)],
+    cold: placed[exchanger.cold.stream][rank(plant, exchanger.cold)],
+  })
+}
