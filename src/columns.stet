@@ -1,4 +1,5 @@
 // Packs exchangers into columns, which are numbered from the left.
+import ./bends
 import ./plant { Exchanger, Plant }
 import ./sweep { next_end, rank }
 
@@ -48,7 +49,7 @@ spec fn is_level(plant: Plant, placed: [List<Size>], exchanger: Exchanger) -> Bo
 
 // Puts each end as far to the left as its streams' orders allow. Returns none if they conflict, so
 // that more links would have to bend.
-pub fn pack(plant: Plant, may_bend: [Bool]) -> List<Link>? {
+fn pack(plant: Plant, may_bend: [Bool]) -> List<Link>? {
   require may_bend.size == plant.exchangers.size
   claim if result is some(links) {
     keeps_order(plant, links) and every id, link in links { may_bend[id] or link.hot == link.cold }
@@ -79,4 +80,11 @@ pub fn pack(plant: Plant, may_bend: [Bool]) -> List<Link>? {
     hot: placed[exchanger.hot.stream][rank(plant, exchanger.hot)],
     cold: placed[exchanger.cold.stream][rank(plant, exchanger.cold)],
   })
+}
+
+// The columns of each of the plant's exchangers.
+pub fn arrange(plant: Plant) -> List<Link> {
+  claim keeps_order(plant, result)
+
+  pack(plant, bends.choose(plant)) else panic("the chosen bends resolve every conflict")
 }

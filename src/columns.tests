@@ -25,3 +25,11 @@ test "each end is as far left as the model puts it" (drawn: List<(Pick, Bool)>) 
   may_bend = drawn.map(each => each.1)
   expect packed(plant, may_bend) == model.leftmost_columns(plant, may_bend)
 }
+
+test "every plant can be arranged, and has a bent link just when its orders conflict" (
+  picks: List<Pick>,
+) {
+  plant = samples.generated(picks)
+  has_conflict = model.leftmost_columns(plant, picks.map(_ => false)) is none
+  expect arrange(plant).any(link => link.is_bent()) == has_conflict
+}
