@@ -1,10 +1,14 @@
 // Packs exchangers into columns, which are numbered from the left.
 import ./bends
-import ./plant { Exchanger, Plant }
+import ./plant { Exchanger, Plant, Side }
 import ./sweep { next_end, rank }
 
 // The columns of an exchanger's two ends.
 pub data Link { hot: Size, cold: Size }
+
+pub fn Link.column(self, side: Side) -> Size {
+  if side is :hot { @hot } else { @cold }
+}
 
 pub fn Link.is_bent(self) -> Bool { @hot != @cold }
 

@@ -2,11 +2,12 @@
 import cli
 import io
 import system
+import ./diagram
 import ./plant { Mistake, NonNegative }
 import ./plant_file { PlantFile }
 import ./thermal { Balance }
 
-// Checks a plant's streams and heat exchangers.
+// Draws a plant's streams and heat exchangers as a grid diagram, in SVG.
 data Options {
   file: cli.FileOrDash,       // the plant, or - for standard input
   minimum_gap: NonNegative?,  // flag any smaller gap. This overrides the plant's minimum-gap line
@@ -17,6 +18,7 @@ Options is cli.Cli { file as "FILE", minimum_gap as "--minimum-gap DEGREES" }
 table Trouble | exit_code: u8 {
   bad_plant   | 1
   bad_command | 2
+  lost_output | 3
 }
 
 data Failure { trouble: Trouble, message: Text }
@@ -50,7 +52,13 @@ fn run(options: Options) {
     message: "the plant has no minimum-gap line, so add one or pass --minimum-gap",
   }
 
-  warn_of_flags(file, thermal.balance(file.plant, minimum_gap))
+  balance = thermal.balance(file.plant, minimum_gap)
+  picture = diagram.draw(file, balance)
+  io.with_stdout(add => add(picture)) catch e {
+    fail Failure { trouble: :lost_output, message: "couldn't write the diagram: {e}" }
+  }
+
+  warn_of_flags(file, balance)
 }
 
 fn main() -> u8 {

@@ -13,6 +13,7 @@ fn refused(exit_code: Int, message: Str) -> CommandResult {
 test "a plant is read from a file or from standard input" with scenarios {
   with_tool(() => {
     expect run_command("plant.txt").exit_code == 0
+    expect run_command("plant.txt").stdout.starts_with("<svg ")
     expect run_command("-", input: samples.orange_juice_text) == run_command("plant.txt")
   })
 }

@@ -1,0 +1,34 @@
+// Reads a finished SVG file back, so that tests see what a viewer would.
+
+pub data Element { tag: Text, attributes: Map<Text, Text>, content: Text }
+
+pub fn Element.text(self, name: Str) -> Str {
+  @attributes.get(name) else panic("no such attribute")
+}
+
+pub fn Element.int(self, name: Str) -> Int { @text(name).to_int() else panic("not a whole number") }
+
+pub fn Element.has_class(self, name: Str) -> Bool {
+  @attributes.has("class") and @text("class").words().has(name)
+}
+
+pub fn elements(svg: Str) -> List<Element> {
+  var found = List<Element>()
+  for line in svg.lines() {
+    (opening, some(rest)) = (line.strip_prefix("<") else continue).cut('>') else continue
+    (tag, attribute_text) = opening.cut(' ')
+    parts = (attribute_text else "").split('"').list()
+    var attributes = Map<Text, Text>()
+    for at in 1..parts.size by 2 {
+      attributes[parts[at - 1].trim().trim_suffix("=")] = parts[at]
+    }
+
+    found.push(Element { tag, attributes, content: rest.cut('<').0 })
+  }
+
+  found
+}
+
+pub fn with_class(svg: Str, name: Str) -> List<Element> {
+  elements(svg).filter(element => element.has_class(name))
+}

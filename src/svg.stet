@@ -1,0 +1,54 @@
+// The parts of an SVG file. Each element has a line of its own.
+import markup
+import unicode
+
+pub type Anchor = start | middle | end
+
+// `name` is also the class that style.css gives this size.
+pub table Font | size: Int {
+  title        | 20
+  name         | 13
+  note         | 12
+  temperature  | 13
+}
+
+// In hundredths of the font's size, with room for bold type.
+fn char_width(char: Char) -> Int {
+  match char {
+    'M' | 'W' | 'm' | 'w' | '@' | '%' => 100
+    ' ' | '.' | ',' | '\'' | 'i' | 'j' | 'l' | 'I' => 34
+    'a'..='z' | '0'..='9' | '°' => 62
+    '!'..='~' => 80
+    else => 105 * min(unicode.char_width(char), 1) + 20 * Int(unicode.char_width(char) == 2)
+  }
+}
+
+// The viewer picks the typeface, so this is a generous estimate, in pixels.
+pub fn Font.width(self, content: Str) -> Int {
+  (content.char_list().sum(char => char_width(char)) * @size).ceil_div(100)
+}
+
+// `tone` is a class that sets the color.
+pub data Label { content: Text, font: Font, tone: Text = "plain" }
+
+pub fn Label.width(self) -> Int { @font.width(@content) }
+
+pub fn Label.at(self, x: Int, y: Int, anchor: Anchor = :start) -> Html {
+  """
+    <text class="{@font.name} {@tone}" x="{x}" y="{y}" text-anchor="{anchor.name}">{@content}</text>
+
+    """
+}
+
+const style: Html = embed "style.html"
+
+pub fn document(title: Str, width: Int, height: Int, elements: [Html]) -> Text {
+  page: Html = """
+    <svg xmlns="http://www.w3.org/2000/svg" width="{width}" height="{height}" viewBox="0 0 {width} {height}">
+    <title>{title}</title>
+    {style}<rect class="paper" width="{width}" height="{height}"/>
+    {elements}</svg>
+
+    """
+  page.xml()
+}
