@@ -1,15 +1,17 @@
 // Draws the grid diagram.
 import markup
 import ./columns { Link }
-import ./layout { Layout, Room }
+import ./layout { Layout, Room, Route, end_radius }
 import ./plant { Stream, number_text }
 import ./plant_file { PlantFile, Units }
 import ./svg { Label }
-import ./thermal { Balance }
+import ./thermal { Balance, Gap }
 
 const margin = 28
 const heading_height = 84
 const arrow_length = 14
+const line_height = 15
+const corner_radius = 6
 
 fn widest(labels: [Label]) -> Int { labels.map(label => label.width()).max() else 0 }
 
@@ -72,23 +74,111 @@ fn stream_temperatures(
   }))
 }
 
+fn tone_of(gap: Gap) -> Str {
+  if gap.is_flagged { "flagged" } else { "plain" }
+}
+
+// The lines of text below an exchanger's cold end.
+fn exchanger_labels(file: PlantFile, balance: Balance, id: Size) -> List<Label> {
+  exchanger = file.plant.exchangers[id]
+  gap = balance.gaps[id]
+  remark = if gap.is_crossed() { ", crossed" } else if gap.is_flagged { ", too low" } else { "" }
+  [
+    Label { content: exchanger.name, font: :name, tone: tone_of(gap) },
+    Label { content: "{number_text(exchanger.heat)} {file.units.heat}", font: :note },
+    Label {
+      content: "gap {gap.text(balance.minimum_gap)} {file.units.temperature}{remark}",
+      font: :note,
+      tone: if gap.is_flagged { "flagged" } else { "muted" },
+    },
+  ]
+}
+
+fn link_path(route: Route, hot_y: Int, cold_y: Int) -> Text {
+  Route { hot_x, cold_x, bend_y } = route
+  y = bend_y else return "M {hot_x} {hot_y} V {cold_y}"
+
+  // Round corners tell a turn from a place where two links cross.
+  turn = (cold_x - hot_x).sign() * corner_radius
+  "M {hot_x} {hot_y} V {y - corner_radius} Q {hot_x} {y} {hot_x + turn} {y} "
+    + "H {cold_x - turn} Q {cold_x} {y} {cold_x} {y + corner_radius} V {cold_y}"
+}
+
+// A flagged end holds an exclamation mark, so that the flag doesn't depend on color.
+fn link_end(x: Int, y: Int, gap: Gap) -> Html {
+  mark: Html = if gap.is_flagged {
+    "<path class=\"mark\" d=\"M {x} {y - 5} v 6 m 0 4 v 0\"/>\n"
+  } else {
+    ""
+  }
+
+  """
+    <circle class="end {tone_of(gap)}" cx="{x}" cy="{y}" r="{end_radius}"/>
+    {mark}
+    """
+}
+
+fn exchanger_group(file: PlantFile, grid: Layout, id: Size, gap: Gap, labels: [Label]) -> Html {
+  exchanger = file.plant.exchangers[id]
+  route = grid.routes[id]
+  hot_y = grid.stream_ys[exchanger.hot.stream]
+  cold_y = grid.stream_ys[exchanger.cold.stream]
+  texts = List.filled_by(labels.size, line => {
+    labels[line].at(route.cold_x - end_radius, cold_y + end_radius + (line + 1) * line_height)
+  })
+
+  """
+    <g class="exchanger">
+    <title>{exchanger.name}</title>
+    <path class="link {tone_of(gap)}" d="{link_path(route, hot_y, cold_y)}"/>
+    {link_end(route.hot_x, hot_y, gap)}{link_end(route.cold_x, cold_y, gap)}{texts}</g>
+
+    """
+}
+
+fn column_bands(grid: Layout) -> List<Html> {
+  height = grid.bottom - heading_height
+  grid.columns.map(column => """
+    <rect class="column" x="{column.left}" y="{heading_height}" width="{column.right - column.left}" height="{height}" rx="8"/>
+
+    """)
+}
+
+fn summary(file: PlantFile, balance: Balance, links: [Link]) -> Label {
+  minimum = "{number_text(balance.minimum_gap)} {file.units.temperature}"
+  flagged = balance.gaps.count(gap => gap.is_flagged)
+  bent = links.count(link => link.is_bent())
+  var parts: List<Text> = [
+    links.size.with_noun("exchanger", "exchangers"),
+    "{if flagged == 0 { "none" } else { "{flagged}" }} below the minimum gap of {minimum}",
+  ]
+  if bent > 0 {
+    parts.push("{bent.with_noun("link", "links")} bent where the orders conflict")
+  }
+
+  Label { content: parts.join(" · "), font: :note, tone: "muted" }
+}
+
 pub fn draw(file: PlantFile, balance: Balance) -> Text {
   streams = file.plant.streams
   title = Label { content: file.title else "Heat recovery grid", font: :title }
   labels = List.filled_by(streams.size, index => stream_labels(file, balance, index))
 
   links = columns.arrange(file.plant)
+  subtitle = summary(file, balance, links)
+  link_labels = List.filled_by(links.size, id => exchanger_labels(file, balance, id))
   room = Room {
     left: margin + widest(labels.flat_map(each => [each.name, each.per_degree])) + 12,
     top: heading_height,
     temperature_width: widest(labels.flat_map(each => each.temperatures)),
-    label_widths: links.map(_ => 0),
+    label_widths: link_labels.map(lines => widest(lines)),
   }
 
   grid = Layout(file.plant, links, room)
   right = grid.gutters[grid.gutters.size - 1].right
 
-  var elements: List<Html> = [title.at(margin, 44)]
+  var elements: List<Html> = [title.at(margin, 44), subtitle.at(margin, 66)]
+  elements.append(column_bands(grid))
   for index, stream in streams {
     y = grid.stream_ys[index]
     elements.push(labels[index].name.at(room.left - 12, y - 2, :end))
@@ -97,6 +187,10 @@ pub fn draw(file: PlantFile, balance: Balance) -> Text {
     elements.push(stream_temperatures(stream, labels[index].temperatures, links, grid, y))
   }
 
-  width = max(right, margin + title.width()) + margin
+  for id, lines in link_labels {
+    elements.push(exchanger_group(file, grid, id, balance.gaps[id], lines))
+  }
+
+  width = max(right, margin + widest([title, subtitle])) + margin
   svg.document(title.content, width, grid.bottom + margin, elements)
 }

@@ -32,3 +32,32 @@ pub fn elements(svg: Str) -> List<Element> {
 pub fn with_class(svg: Str, name: Str) -> List<Element> {
   elements(svg).filter(element => element.has_class(name))
 }
+
+// An exchanger's group of elements.
+pub data Exchanger { name: Text, link: Element, hot: Element, cold: Element, labels: List<Text> }
+
+pub fn exchangers(svg: Str) -> List<Exchanger> {
+  svg.split_text(`<g class="exchanger">`).list()[1..].map(group => {
+    parts = elements(group)
+    [hot, cold] = parts.filter(part => part.tag == "circle") else panic("a link has two ends")
+    labels = parts.filter(part => part.tag == "text").map(label => label.content)
+    Exchanger { name: parts[0].content, link: parts[1], hot, cold, labels }
+  })
+}
+
+// The points that a path visits, counting the control points of its curves.
+pub fn Element.points(self) -> List<(Int, Int)> {
+  var points = List<(Int, Int)>(), x = 0, y = 0, command = "M", has_x = false
+  for word in @text("d").words() {
+    number = word.to_int() else {
+      command = word
+      continue
+    }
+
+    if command == "V" or has_x { y = number } else { x = number }
+    has_x = (command == "M" or command == "Q") and not has_x
+    if not has_x { points.push((x, y)) }
+  }
+
+  points
+}
