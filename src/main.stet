@@ -1,4 +1,4 @@
-// heatgrid FILE [--minimum-gap DEGREES]
+// heatgrid FILE [--out FILE] [--minimum-gap DEGREES]
 import cli
 import io
 import system
@@ -10,10 +10,13 @@ import ./thermal { Balance }
 // Draws a plant's streams and heat exchangers as a grid diagram, in SVG.
 data Options {
   file: cli.FileOrDash,       // the plant, or - for standard input
+  out: cli.File?,             // save the diagram here, in place of printing it
   minimum_gap: NonNegative?,  // flag any smaller gap. This overrides the plant's minimum-gap line
 }
 
-Options is cli.Cli { file as "FILE", minimum_gap as "--minimum-gap DEGREES" }
+Options is cli.Cli {
+  file as "FILE", out as "-o --out", minimum_gap as "--minimum-gap DEGREES"
+}
 
 table Trouble | exit_code: u8 {
   bad_plant   | 1
@@ -31,6 +34,20 @@ fn read_plant(file: cli.FileOrDash) -> PlantFile {
   text = bytes.utf8() else fail Failure { trouble: :bad_plant, message: "the plant isn't in UTF-8" }
   plant_file.parse(text) catch Mistake { line, message } {
     fail Failure { trouble: :bad_plant, message: "line {line}: {message}" }
+  }
+}
+
+fn write_diagram(options: Options, picture: Str) {
+  {
+    if options.file.path() is some(input)
+        and options.out is some(out)
+        and io.is_same_file(input, out.path()) {
+      fail Failure { trouble: :bad_command, message: "--out would overwrite the plant" }
+    }
+
+    io.save_or_print(options.out?.path(), add => add(picture))
+  } catch io.Error(e) {
+    fail Failure { trouble: :lost_output, message: "couldn't write the diagram: {e}" }
   }
 }
 
@@ -53,11 +70,7 @@ fn run(options: Options) {
   }
 
   balance = thermal.balance(file.plant, minimum_gap)
-  picture = diagram.draw(file, balance)
-  io.with_stdout(add => add(picture)) catch e {
-    fail Failure { trouble: :lost_output, message: "couldn't write the diagram: {e}" }
-  }
-
+  write_diagram(options, diagram.draw(file, balance))
   warn_of_flags(file, balance)
 }
 

@@ -1,5 +1,5 @@
 // These tests run the real main on a simulated machine.
-import server/scenarios { CommandResult, run_command }
+import server/scenarios { CommandResult, check_all_or_nothing, read_file, run_command, write_file }
 import ./samples
 
 fn with_tool(scene: fn()) {
@@ -35,5 +35,32 @@ test "flagged exchangers are listed, by the plant's minimum or the option's" wit
     expect run_command("plant.txt --minimum-gap=-1").exit_code == 2
     expect run_command("-", input: "hot A\nstart 1\nper-degree 1")
       == refused(1, "the plant has no minimum-gap line, so add one or pass --minimum-gap")
+  })
+}
+
+test "--out saves what would have been printed" with scenarios {
+  with_tool(() => {
+    printed = run_command("plant.txt")
+    expect run_command("plant.txt -o grid.svg") == CommandResult { stderr: printed.stderr }
+    expect read_file("grid.svg") == printed.stdout
+    expect run_command("plant.txt -o missing/grid.svg").exit_code == 3
+  })
+}
+
+test "neither the plant nor an earlier diagram is lost by a mistake" with scenarios {
+  with_tool(() => {
+    expect run_command("plant.txt -o ./plant.txt") == refused(2, "--out would overwrite the plant")
+    expect read_file("plant.txt") == samples.orange_juice_text
+
+    write_file("grid.svg", "earlier")
+    expect run_command("- -o grid.svg", input: "hot").exit_code == 1
+    expect read_file("grid.svg") == "earlier"
+  })
+}
+
+test "whatever fails, the saved diagram is the old one or the new one" with scenarios {
+  with_tool(() => {
+    write_file("grid.svg", "earlier")
+    check_all_or_nothing("plant.txt -o grid.svg")
   })
 }
