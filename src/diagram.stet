@@ -150,7 +150,7 @@ fn summary(file: PlantFile, balance: Balance, links: [Link]) -> Label {
   bent = links.count(link => link.is_bent())
   var parts: List<Text> = [
     links.size.with_noun("exchanger", "exchangers"),
-    "{if flagged == 0 { "none" } else { "{flagged}" }} below the minimum gap of {minimum}",
+    "{if flagged == 0 { "none" } else { flagged.with_commas() }} below the minimum gap of {minimum}",
   ]
   if bent > 0 {
     parts.push("{bent.with_noun("link", "links")} bent where the orders conflict")

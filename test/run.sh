@@ -30,6 +30,28 @@ cold Water
   exchanger E1 100
 END
 expect_exit 0 "$PROGRAM" plant.txt
+expect_text out '>40 °C<'
+expect_text out '>60 °C<'
+expect_text out '>gap 5 °C, too low<'
+expect_text err 'E1 has a gap of 5 °C, below the minimum of 10 °C'
+mv out printed.svg
+
+expect_exit 0 "$PROGRAM" - --out saved.svg < plant.txt
+cmp printed.svg saved.svg
+
+# A plant far larger than any real one: 2,000 exchangers on 100 streams, in tangled orders.
+awk 'BEGIN {
+  print "minimum-gap 200"
+  for (stream = 0; stream < 50; stream++) {
+    printf "hot H%d\nstart 150\nper-degree 7\n", stream
+    for (k = 0; k < 40; k++) printf "exchanger E%d 10\n", stream * 40 + k
+    printf "cold C%d\nstart 10\nper-degree 9\n", stream
+    for (k = 0; k < 40; k++) printf "exchanger E%d 10\n", (stream * 40 + k) * 777 % 2000
+  }
+}' > large.txt
+expect_exit 0 "$PROGRAM" large.txt
+expect_text out '2,000 exchangers · 2,000 below the minimum gap'
+[ "$(grep -c '<circle' out)" = 4000 ]
 
 expect_exit 2 "$PROGRAM" missing
 expect_text err 'no such file or folder'
