@@ -20,3 +20,16 @@
    otherwise.
 5. A link is vertical unless my orders conflict, and is bent only if it couldn't be straightened.
 6. I can read the diagram: no label is covered, and no link hides another.
+
+## Other rules
+- Hot streams are drawn above cold ones, each group in the order listed.
+- A gap that equals the minimum isn't flagged. A negative one is labeled "crossed".
+- Temperatures and gaps are shown to at most two places. A gap gets more if rounding would carry it
+  across the minimum or zero.
+- Heat per degree has to be above 0. An exchanger's heat and the minimum gap may be 0, but not less.
+- A number with more than 6 decimal places, or beyond about 9.2 trillion, is refused, never rounded.
+- Names may contain spaces, and a run of spaces counts as one. Case matters in an exchanger's name.
+  Two streams may have the same name.
+- A plant needs at least one stream, but a stream needs no exchangers.
+- `#` starts a comment only at the start of a line, so "Pump #2" is a name.
+- `--out` replaces its file whole or not at all, and refuses the file that's named as the plant.
