@@ -19,7 +19,11 @@ fn char_width(char: Char) -> Int {
     ' ' | '.' | ',' | '\'' | 'i' | 'j' | 'l' | 'I' => 34
     'a'..='z' | '0'..='9' | '°' => 62
     '!'..='~' => 80
-    else => 105 * min(unicode.char_width(char), 1) + 20 * Int(unicode.char_width(char) == 2)
+    else => match unicode.char_width(char) {
+      0 => 0  // An accent sits on the letter before it.
+      1 => 105
+      else => 125
+    }
   }
 }
 
