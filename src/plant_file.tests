@@ -1,4 +1,5 @@
 import ./plant { Stream }
+import ./sketch { Sketch }
 
 const sample = """
   # A comment
@@ -59,4 +60,20 @@ test "a number that's out of range is refused" {
   word = each("1,5", "NaN", "1e13", "0.0000001")
   expect refusal("hot A\nstart {word}")
     == "2: {word} isn't a number of up to 12 digits before the point and 6 after it"
+}
+
+test "every name, number and order is read as it was written" (drawn: Sketch) {
+  written = drawn.description()
+  file = parse(written.text())
+  expect file.title == written.title and file.units == written.units
+  expect file.minimum_gap == written.minimum_gap
+  expect file.plant.streams.size == written.listings.size
+  for index, listing in written.listings {
+    stream = file.plant.streams[index]
+    expect (stream.name, stream.side) == (listing.name, listing.side)
+    expect (stream.start, stream.per_degree) == (listing.start, listing.per_degree)
+    met = stream.exchangers.map(id => file.plant.exchangers[id])
+    expect met.map(each => (each.name, each.heat))
+      == listing.entries.map(each => (each.name, each.heat))
+  }
 }

@@ -1,0 +1,105 @@
+// Generated plants in which every name and number varies, from very short to very long.
+import ./plant { Entry, Listing, NonNegative, Number, Positive, Side }
+import ./plant_file { Units }
+import ./samples { Pick }
+
+table Piece | content: Str {
+  letter    | "E"
+  words     | "Peel dryer exhaust #2"
+  wide      | "WWWWMMMM@@@@"
+  markup    | "<g>&amp;\""
+  accented  | "Re\u{301}générateur"
+  japanese  | "熱交換器"
+  control   | "\u{1}\u{2}\u{3}\u{4}\u{5}\u{6}\u{7}\u{8}"
+}
+
+data Name { first: Piece, more: List<Piece> }
+
+fn Name.text(self) -> Text {
+  ([@first] + @more.first_items(3)).map(piece => piece.content).join(" ")
+}
+
+// Whole numbers often tie, and the last case has every digit that a number can.
+type Amount = whole(u8) | hundredths(u16) | millionths(Int)
+
+fn Amount.size(self) -> NonNegative {
+  Number.units(match self {
+    :whole(count) => Int(count) * 1_000_000
+    :hundredths(count) => Int(count) * 10_000
+    :millionths(count) => count & Int.max_value()
+  })
+}
+
+data StreamSketch { name: Name, start: Amount, is_below_zero: Bool, per_degree: Amount }
+
+fn StreamSketch.listing(self, side: Side) -> Listing {
+  Listing {
+    name: @name.text(),
+    side,
+    start: if @is_below_zero { -@start.size() } else { @start.size() },
+    per_degree: Positive.of(@per_degree.size()) else 0.000001,
+  }
+}
+
+data ExchangerSketch { name: Name, heat: Amount, pick: Pick }
+
+// There's always a stream of each side, so that every exchanger has somewhere to go.
+pub data Sketch {
+  title: Name,
+  units: (Piece, Piece)?,
+  minimum_gap: Amount,
+  hot: StreamSketch,
+  cold: StreamSketch,
+  more_streams: List<(Side, StreamSketch)>,
+  exchangers: List<ExchangerSketch>,
+}
+
+// What the engineer means to say, with no help from the code that reads it.
+pub data Description {
+  title: Text,
+  units: Units,
+  minimum_gap: NonNegative,
+  listings: List<Listing>,
+}
+
+fn picked(listings: [Listing], side: Side, pick: u8) -> Size {
+  choices = List.filled_by(listings.size, index => index).filter(at => listings[at].side == side)
+  choices[Int(pick) % choices.size]
+}
+
+pub fn Sketch.description(self) -> Description {
+  var listings = @more_streams.first_items(5).map(((side, stream)) => stream.listing(side))
+  listings.extend([@hot.listing(:hot), @cold.listing(:cold)])
+  for id, ExchangerSketch { name, heat, pick } in @exchangers.first_items(24) {
+    entry = Entry { name: "{name.text()} {id}", heat: heat.size(), line: 1 }
+    hot = picked(listings, :hot, pick.hot)
+    listings[hot].entries.push(entry)
+    cold = picked(listings, :cold, pick.cold)
+    edit order = listings[cold].entries
+    order.insert(Int(pick.place) % (order.size + 1), entry)
+  }
+
+  units = @units.map(((temperature, heat)) => Units {
+    temperature: temperature.content.replace(" ", "-"),
+    heat: heat.content.replace(" ", "-"),
+  })
+
+  Description {
+    title: @title.text(),
+    units: units else Units {},
+    minimum_gap: @minimum_gap.size(),
+    listings,
+  }
+}
+
+// The plant's file.
+pub fn Description.text(self) -> Text {
+  var text = "title {@title}\nunits {@units.temperature} {@units.heat}\n"
+  text.add("minimum-gap {@minimum_gap}\n")
+  for Listing { name, side, start, per_degree, entries } in @listings {
+    text.add("{side.name} {name}\nstart {start}\nper-degree {per_degree}\n")
+    for entry in entries { text.add("exchanger {entry.name} {entry.heat}\n") }
+  }
+
+  text
+}
