@@ -15,10 +15,13 @@ pub table Font | size: Int {
 // In hundredths of the font's size, with room for bold type.
 fn char_width(char: Char) -> Int {
   match char {
-    'M' | 'W' | 'm' | 'w' | '@' | '%' => 100
+    'M' | 'W' | 'm' | 'w' | '%' => 100
+    '@' => 102
     ' ' | '.' | ',' | '\'' | 'i' | 'j' | 'l' | 'I' => 34
     'a'..='z' | '0'..='9' | '°' => 62
     '!'..='~' => 80
+    // A control character shows as U+FFFD or a box.
+    '\u{0}'..='\u{1f}' | '\u{7f}'..='\u{9f}' => 105
     else => match unicode.char_width(char) {
       0 => 0  // An accent sits on the letter before it.
       1 => 105
