@@ -1,6 +1,8 @@
+import ./model
 import ./picture { Element }
-import ./plant { Plant }
-import ./samples { Pick }
+import ./plant { Listing, Plant }
+import ./samples
+import ./sketch { Description, Sketch }
 import ./svg { Font }
 
 fn drawn(text: Str) -> Text {
@@ -53,12 +55,12 @@ fn drawn_plant(plant: Plant) -> Text {
 
 test "an exchanger shows its heat and its gap, and a flag says why" {
   shown = picture.exchangers(drawn(samples.orange_juice_text))
-  expect shown[0].labels == ["Regenerator", "570 kW", "gap 19 °C"]
-  expect shown.filter(each => each.link.has_class("flagged")).map(each => each.labels)
+  expect shown[0].labels() == ["Regenerator", "570 kW", "gap 19 °C"]
+  expect shown.filter(each => each.link.has_class("flagged")).map(each => each.labels())
     == [["E4", "266 kW", "gap 7.17 °C, too low"]]
 
   crossed = drawn_plant(samples.pair(hot: (60, 1), cold: (20, 10), heat: 45))
-  expect picture.exchangers(crossed)[0].labels[2] == "gap -5 °C, crossed"
+  expect picture.exchangers(crossed)[0].labels()[2] == "gap -5 °C, crossed"
   expect picture.with_class(crossed, "mark").size == 2
 }
 
@@ -70,19 +72,51 @@ test "the heading counts flags and bends" {
     .contains(">8 exchangers · 1 below the minimum gap of 8 °C<")
 }
 
-// In a generated plant, each exchanger moves a stream by 70 / 3 degrees, from 150 or from 10.
-fn generated_temperature(is_hot: Bool, count: Int) -> F64 {
-  if is_hot { 150.0 - F64(count) * 70.0 / 3.0 } else { 10.0 + F64(count) * 70.0 / 3.0 }
+// The plant as it should read in its picture, and the picture.
+fn drawn_sketch(sketched: Sketch) -> (Description, Text) {
+  (sketched.description().as_shown(), drawn(sketched.description().text()))
+}
+
+// The labels that are anchored at their ends, near a stream's line, from top to bottom.
+fn labels_beside(image: Str, line: Element) -> List<Text> {
+  picture.elements(image)
+    .filter(each => each.tag == "text" and each.text("text-anchor") == "end")
+    .filter(label => (label.int("y") - line.int("y1")).abs() < 20)
+    .sorted_by(label => label.int("y"))
+    .map(label => label.content)
+}
+
+// Pairs each listing with its line, going only by where the lines are on the page.
+fn stream_lines(image: Str, written: Description) -> List<(Listing, Element)> {
+  lines = picture.with_class(image, "stream").sorted_by(line => line.int("y1"))
+  listings = written.listings.sorted_by(listing => listing.side is :cold)
+  expect lines.size == listings.size
+  List.filled_by(lines.size, at => (listings[at], lines[at]))
+}
+
+test "each stream has its own name, heat per degree and direction" (sketched: Sketch) {
+  (written, image) = drawn_sketch(sketched)
+  expect picture.with_class(image, "title")[0].content == written.title
+  arrows = picture.with_class(image, "arrow")
+  for (listing, line) in stream_lines(image, written) {
+    per_degree = model.exact(listing.per_degree).text(places: 6)
+    expect labels_beside(image, line)
+      == [listing.name, "{per_degree} {written.units.heat}/{written.units.temperature}"]
+    expect line.has_class(listing.side.name)
+    expect (line.int("x1") < line.int("x2")) == (listing.side is :hot)
+
+    tip = line.int("x2") + if listing.side is :hot { arrow_length } else { -arrow_length }
+    expect arrows.any(arrow => arrow.text("points").starts_with("{tip},{line.int("y2")} "))
+  }
 }
 
 test "following a stream's line meets its exchangers in order, with temperatures between" (
-  picks: List<Pick>,
+  sketched: Sketch,
 ) {
-  plant = samples.generated(picks.first_items(24))
-  image = drawn_plant(plant)
+  (written, image) = drawn_sketch(sketched)
   shown = picture.exchangers(image)
   temperatures = picture.with_class(image, "temperature")
-  for index, line in picture.with_class(image, "stream") {
+  for (listing, line) in stream_lines(image, written) {
     y = line.int("y1")
     var met = List<(Int, Text)>()
     for exchanger in shown {
@@ -95,37 +129,74 @@ test "following a stream's line meets its exchangers in order, with temperatures
       if 0 < y - label.int("y") < 20 { met.push((label.int("x"), label.content)) }
     }
 
+    (left, right) = (min(line.int("x1"), line.int("x2")), max(line.int("x1"), line.int("x2")))
+    expect met.all(((x, _)) => left < x < right)
     met.sort_by(((x, _)) => (x - line.int("x1")).abs())
 
-    stream = plant.streams[index]
-    temperature = List.filled_by(stream.exchangers.size + 1, count => {
-      "{generated_temperature(stream.side is :hot, count).to_fixed(2).without_trailing_zeros()} °C"
+    temperature = List.filled_by(listing.entries.size + 1, count => {
+      "{model.temperature(listing, count).text()} {written.units.temperature}"
     })
 
     var expected: List<Text> = [temperature[0]]
-    for position, id in stream.exchangers {
-      expected.extend([plant.exchangers[id].name, temperature[position + 1]])
+    for position, entry in listing.entries {
+      expected.extend([entry.name, temperature[position + 1]])
     }
 
     // A stream with no exchangers leaves as it came.
-    if stream.exchangers.is_empty() and not picks.is_empty() { expected.push(temperature[0]) }
+    if listing.entries.is_empty() and not shown.is_empty() { expected.push(temperature[0]) }
     expect met.map(each => each.1) == expected
   }
 }
 
-test "each link joins its two ends, and is flagged by their temperatures" (picks: List<Pick>) {
-  plant = samples.generated(picks.first_items(24))
-  shown = picture.exchangers(drawn_plant(plant))
-  expect shown.size == plant.exchangers.size
-  for id, exchanger in shown {
+test "each link joins its two ends, and is flagged by their temperatures" (sketched: Sketch) {
+  (written, image) = drawn_sketch(sketched)
+  shown = picture.exchangers(image)
+  expect 2 * shown.size == written.listings.sum(listing => listing.entries.size)
+  var flagged = 0
+  for exchanger in shown {
     points = exchanger.link.points()
-    expect points.first() == (exchanger.hot.int("cx"), exchanger.hot.int("cy"))
-    expect points.last() == (exchanger.cold.int("cx"), exchanger.cold.int("cy"))
+    ends = [exchanger.hot, exchanger.cold].map(end => (end.int("cx"), end.int("cy")))
+    expect points.first() == ends[0] and points.last() == ends[1]
 
-    gap = generated_temperature(true, plant.exchangers[id].hot.position)
-      - generated_temperature(false, plant.exchangers[id].cold.position + 1)
+    gap = model.gap(written.listings, exchanger.name)
+    is_flagged = gap.is_under(model.exact(written.minimum_gap))
     for part in [exchanger.link, exchanger.hot, exchanger.cold] {
-      expect part.has_class("flagged") == (gap < 10.0)
+      expect part.has_class("flagged") == is_flagged
+    }
+
+    expect exchanger.marks.map(mark => mark.text("d").words().list().first_items(3).join(" "))
+      == if is_flagged { ends.map(((x, y)) => "M {x} {y - 5}") } else { [] }
+    if is_flagged { flagged += 1 }
+  }
+
+  count = if flagged == 0 { "none" } else { "{flagged}" }
+  expect image.contains(" · {count} below the minimum gap of ")
+}
+
+test "each exchanger's own name, heat and gap are just below its cold end" (sketched: Sketch) {
+  (written, image) = drawn_sketch(sketched)
+  entries = written.listings.flat_map(listing => listing.entries)
+  for exchanger in picture.exchangers(image) {
+    entry = entries.first_where(each => each.name == exchanger.name) else panic("it's listed")
+    gap = model.gap(written.listings, entry.name)
+    remark = if gap.is_under(model.exact(0)) {
+      ", crossed"
+    } else if gap.is_under(model.exact(written.minimum_gap)) {
+      ", too low"
+    } else {
+      ""
+    }
+
+    gap_text = gap.text_beside([written.minimum_gap, 0])
+    expect exchanger.labels() == [
+      entry.name,
+      "{model.exact(entry.heat).text(places: 6)} {written.units.heat}",
+      "gap {gap_text} {written.units.temperature}{remark}",
+    ]
+
+    for label in exchanger.texts {
+      expect label.int("x") == exchanger.cold.int("cx") - exchanger.cold.int("r")
+      expect 0 < label.int("y") - exchanger.cold.int("cy") < 60
     }
   }
 }
@@ -173,8 +244,8 @@ fn ink_areas(element: Element) -> List<Area> {
   }
 }
 
-test "every label is on the page, and nothing covers it" (picks: List<Pick>) {
-  all = picture.elements(drawn_plant(samples.generated(picks.first_items(24))))
+test "every label is on the page, and nothing covers it" (sketched: Sketch) {
+  all = picture.elements(drawn_sketch(sketched).1)
   var taken = all.flat_map(element => ink_areas(element))
   for label in all.filter(element => element.tag == "text") {
     area = text_area(label)

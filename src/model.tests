@@ -1,5 +1,6 @@
-// A slow, plain model of the rule for columns, which shares no code with the real one.
-import ./plant { Plant }
+// Slow, plain models of the columns and the temperatures, which share no code with the real ones.
+import big { Integer }
+import ./plant { Listing, Number, Plant, Side }
 
 // Starts every end in column 0, and pushes ends to the right until all the orders hold and all the
 // straight links are level. If that goes on for longer than any layout could need, there's none.
@@ -29,4 +30,86 @@ pub fn leftmost_columns(plant: Plant, may_bend: [Bool]) -> List<(Int, Int)>? {
   }
 
   none
+}
+
+// An exact number, whose bottom is above 0.
+pub data Ratio { top: Integer, bottom: Integer }
+
+pub fn exact(number: Number) -> Ratio {
+  Ratio { top: Integer.from_int(number.units), bottom: Integer.from_int(1_000_000) }
+}
+
+fn Ratio.less(self, other: Ratio) -> Ratio {
+  Ratio {
+    top: @top.mul(other.bottom).sub(other.top.mul(@bottom)),
+    bottom: @bottom.mul(other.bottom),
+  }
+}
+
+pub fn Ratio.is_under(self, other: Ratio) -> Bool { @less(other).top.negative }
+
+// Rounds by long division, a digit at a time.
+pub fn Ratio.text(self, places: Size = 2) -> Text {
+  var rest = @top.abs(), digits = Integer.from_int(0)
+  for _ in 0..=places {
+    step = rest.div_rem_floor(@bottom) else panic("the bottom is above 0")
+    digits = digits.mul_int(10).add(step.quotient)
+    rest = step.remainder.mul_int(10)
+  }
+
+  if rest.compare(@bottom.mul_int(5)) >= 0 { digits = digits.add_int(1) }
+  padded = digits.decimal().pad_start(places + 1, '0')
+  point = padded.size - places
+  sign = if @top.negative and not digits.is_zero() { "-" } else { "" }
+  "{sign}{padded[..point]}.{padded[point..]}".without_trailing_zeros()
+}
+
+// The shortest rounding, to two places or more, that reads as under the same limits.
+pub fn Ratio.text_beside(self, limits: [Number]) -> Text {
+  var places: Size = 2
+  loop {
+    (whole, decimals) = @text(places).cut('.')
+    read_back = Ratio {
+      top: Integer.parse_decimal(whole + (decimals else "")) else panic("it's a number"),
+      bottom: Integer.from_int(10).pow((decimals else "").size),
+    }
+
+    if limits.all(limit => read_back.is_under(exact(limit)) == @is_under(exact(limit))) {
+      return @text(places)
+    }
+
+    places += 1
+  }
+}
+
+// A stream's temperature after its first `count` exchangers.
+pub fn temperature(listing: Listing, count: Size) -> Ratio {
+  var reached = exact(listing.start)
+  for entry in listing.entries[..count] {
+    lost = if listing.side is :hot { entry.heat.units } else { -entry.heat.units }
+    reached = reached.less(Ratio {
+      top: Integer.from_int(lost),
+      bottom: Integer.from_int(listing.per_degree.units),
+    })
+  }
+
+  reached
+}
+
+fn inlet_and_outlet(listings: [Listing], side: Side, name: Str) -> (Ratio, Ratio) {
+  for listing in listings {
+    at = listing.entries.find_where(entry => entry.name == name) else continue
+    if listing.side == side {
+      return (temperature(listing, at), temperature(listing, at + 1))
+    }
+  }
+
+  panic("the exchanger is listed on each side")
+}
+
+pub fn gap(listings: [Listing], name: Str) -> Ratio {
+  (hot_in, hot_out) = inlet_and_outlet(listings, :hot, name)
+  (cold_in, cold_out) = inlet_and_outlet(listings, :cold, name)
+  (first, second) = (hot_in.less(cold_out), hot_out.less(cold_in))
+  if second.is_under(first) { second } else { first }
 }

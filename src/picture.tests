@@ -12,6 +12,10 @@ pub fn Element.has_class(self, name: Str) -> Bool {
   @attributes.has("class") and @text("class").words().has(name)
 }
 
+fn unescaped(source: Str) -> Text {
+  source.replace("&lt;", "<").replace("&gt;", ">").replace("&quot;", "\"").replace("&amp;", "&")
+}
+
 pub fn elements(svg: Str) -> List<Element> {
   var found = List<Element>()
   for line in svg.lines() {
@@ -23,7 +27,7 @@ pub fn elements(svg: Str) -> List<Element> {
       attributes[parts[at - 1].trim().trim_suffix("=")] = parts[at]
     }
 
-    found.push(Element { tag, attributes, content: rest.cut('<').0 })
+    found.push(Element { tag, attributes, content: unescaped(rest.cut('<').0) })
   }
 
   found
@@ -34,14 +38,24 @@ pub fn with_class(svg: Str, name: Str) -> List<Element> {
 }
 
 // An exchanger's group of elements.
-pub data Exchanger { name: Text, link: Element, hot: Element, cold: Element, labels: List<Text> }
+pub data Exchanger {
+  name: Text,
+  link: Element,
+  hot: Element,
+  cold: Element,
+  marks: List<Element>,
+  texts: List<Element>,
+}
+
+pub fn Exchanger.labels(self) -> List<Text> { @texts.map(label => label.content) }
 
 pub fn exchangers(svg: Str) -> List<Exchanger> {
   svg.split_text(`<g class="exchanger">`).list()[1..].map(group => {
     parts = elements(group)
     [hot, cold] = parts.filter(part => part.tag == "circle") else panic("a link has two ends")
-    labels = parts.filter(part => part.tag == "text").map(label => label.content)
-    Exchanger { name: parts[0].content, link: parts[1], hot, cold, labels }
+    marks = parts.filter(part => part.has_class("mark"))
+    texts = parts.filter(part => part.tag == "text")
+    Exchanger { name: parts[0].content, link: parts[1], hot, cold, marks, texts }
   })
 }
 

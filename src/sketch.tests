@@ -103,3 +103,19 @@ pub fn Description.text(self) -> Text {
 
   text
 }
+
+fn shown(name: Str) -> Text { name.replace(Piece.control.content, "\u{fffd}".repeat(8)) }
+
+// XML can't hold a control character, so a picture has U+FFFD in its place.
+pub fn Description.as_shown(self) -> Description {
+  Description {
+    title: shown(@title),
+    units: Units { temperature: shown(@units.temperature), heat: shown(@units.heat) },
+    minimum_gap: @minimum_gap,
+    listings: @listings.map(listing => Listing {
+      ..listing,
+      name: shown(listing.name),
+      entries: listing.entries.map(entry => Entry { ..entry, name: shown(entry.name) }),
+    }),
+  }
+}
