@@ -28,6 +28,18 @@ pub fn Fraction.is_below(self, other: Fraction) -> Bool {
   @top.mul(other.bottom).compare(other.top.mul(@bottom)) < 0
 }
 
+// Says that fraction < limit, with both sides multiplied by the denominators.
+pub spec fn is_under(fraction: Fraction, limit: Number) -> Bool {
+  fraction.top.value() * 1_000_000 < limit.units * fraction.bottom.value()
+}
+
+// If a <= b, then a is under any limit that b is under.
+pub proof fn lower_is_under(a: Fraction, b: Fraction) {
+  claim if a.top.value() * b.bottom.value() <= b.top.value() * a.bottom.value() {
+    every limit: Number { is_under(a, limit) or not is_under(b, limit) }
+  }
+}
+
 // The nearest decimal with this many places. A tie goes away from 0.
 fn Fraction.rounded(self, places: Size) -> Fraction {
   scale = Integer.from_int(10).pow(places)

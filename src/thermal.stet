@@ -1,6 +1,6 @@
 // The temperatures along each stream, and the gap across each exchanger.
 import big { Integer }
-import ./fraction { Fraction, units_in_one }
+import ./fraction { Fraction, is_under, lower_is_under, units_in_one }
 import ./plant { Exchanger, NonNegative, Number, Plant, Stream }
 
 // The heat that a stream has gained in its first `count` exchangers, in millionths. For a hot
@@ -54,21 +54,51 @@ spec fn is_closer(hot: Fraction, cold: Fraction, limit: Number) -> Bool {
 
 // The streams run against each other, so each one's inlet faces the other's outlet.
 spec fn has_closer_end(
-  temperatures: [List<Fraction>],
   exchanger: Exchanger,
+  hot: [Fraction],
+  cold: [Fraction],
   limit: Number,
 ) -> Bool {
-  hot = temperatures[exchanger.hot.stream]
-  cold = temperatures[exchanger.cold.stream]
   is_closer(hot[exchanger.hot.position], cold[exchanger.cold.position + 1], limit)
     or is_closer(hot[exchanger.hot.position + 1], cold[exchanger.cold.position], limit)
+}
+
+// Says that gap = hot - cold, with the right side over one denominator.
+spec fn is_difference(gap: Fraction, hot: Fraction, cold: Fraction) -> Bool {
+  gap.top.value() == hot.top.value() * cold.bottom.value() - cold.top.value() * hot.bottom.value()
+    and gap.bottom.value() == hot.bottom.value() * cold.bottom.value()
+}
+
+// Says that gap <= hot - cold, with both sides multiplied by the denominators.
+spec fn is_at_most(gap: Fraction, hot: Fraction, cold: Fraction) -> Bool {
+  gap.top.value() * (hot.bottom.value() * cold.bottom.value())
+    <= (hot.top.value() * cold.bottom.value() - cold.top.value() * hot.bottom.value())
+      * gap.bottom.value()
+}
+
+// The gap is the difference at one of the exchanger's ends, and neither end has a smaller one.
+spec fn is_smallest_gap(
+  gap: Fraction,
+  exchanger: Exchanger,
+  hot: [Fraction],
+  cold: [Fraction],
+) -> Bool {
+  (hot_in, hot_out) = (hot[exchanger.hot.position], hot[exchanger.hot.position + 1])
+  (cold_in, cold_out) = (cold[exchanger.cold.position], cold[exchanger.cold.position + 1])
+  (is_difference(gap, hot_in, cold_out) or is_difference(gap, hot_out, cold_in))
+    and is_at_most(gap, hot_in, cold_out)
+    and is_at_most(gap, hot_out, cold_in)
 }
 
 // `smallest` is the lesser of the gaps at an exchanger's two ends.
 pub data Gap { smallest: Fraction, is_flagged: Bool }
 
 // Whether heat would have to flow from the colder stream to the warmer one.
-pub fn Gap.is_crossed(self) -> Bool { @smallest.is_below(Fraction.of(0)) }
+pub fn Gap.is_crossed(self) -> Bool {
+  claim result == is_under(@smallest, 0)
+
+  @smallest.is_below(Fraction.of(0))
+}
 
 pub fn Gap.text(self, minimum: NonNegative) -> Text { @smallest.text(limits: [minimum, 0]) }
 
@@ -79,9 +109,16 @@ fn gap_across(
   minimum: NonNegative,
 ) -> Gap {
   require exchanger.hot.position + 1 < hot.size, exchanger.cold.position + 1 < cold.size
+  claim is_smallest_gap(result.smallest, exchanger, hot, cold)
+  claim result.is_flagged == is_under(result.smallest, minimum)
+  claim every limit: Number {
+    is_under(result.smallest, limit) == has_closer_end(exchanger, hot, cold, limit)
+  }
 
   left = hot[exchanger.hot.position].minus(cold[exchanger.cold.position + 1])
   right = hot[exchanger.hot.position + 1].minus(cold[exchanger.cold.position])
+  proof lower_is_under(left, right)
+  proof lower_is_under(right, left)
   is_flagged = left.is_below(Fraction.of(minimum)) or right.is_below(Fraction.of(minimum))
   Gap { smallest: if left.is_below(right) { left } else { right }, is_flagged }
 }
@@ -95,14 +132,21 @@ pub fn balance(plant: Plant, minimum_gap: NonNegative) -> Balance {
     are_temperatures(result.temperatures[index], plant, stream)
   }
 
+  claim result.minimum_gap == minimum_gap
   claim every id, exchanger in plant.exchangers {
-    result.gaps[id].is_flagged == has_closer_end(result.temperatures, exchanger, minimum_gap)
+    gap = result.gaps[id]
+    hot = result.temperatures[exchanger.hot.stream]
+    cold = result.temperatures[exchanger.cold.stream]
+    is_smallest_gap(gap.smallest, exchanger, hot, cold)
+      and gap.is_flagged == has_closer_end(exchanger, hot, cold, minimum_gap)
+      and gap.is_crossed() == has_closer_end(exchanger, hot, cold, 0)
   }
 
   // Whatever the minimum, an exchanger that would have to move heat uphill never goes unflagged.
-  claim every id, exchanger in plant.exchangers {
-    result.gaps[id].is_flagged or not has_closer_end(result.temperatures, exchanger, 0)
-  }
+  claim every gap in result.gaps { gap.is_flagged or not gap.is_crossed() }
+
+  // A gap never contradicts the flag that's beside it.
+  claim every gap in result.gaps { gap.is_flagged == is_under(gap.smallest, minimum_gap) }
 
   by_stream = List.filled_by(plant.streams.size, index => temperatures_along(plant, index))
   gaps = plant.exchangers.map(exchanger => {
