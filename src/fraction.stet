@@ -40,24 +40,42 @@ pub proof fn lower_is_under(a: Fraction, b: Fraction) {
   }
 }
 
+// Says that `decimal` has this many places, and is within half of the last one from `exact`.
+spec fn is_nearest(decimal: Fraction, places: Int, exact: Fraction) -> Bool {
+  error = decimal.top.value() * exact.bottom.value() - exact.top.value() * decimal.bottom.value()
+  decimal.bottom.value() == big.power(10, places)
+    and -exact.bottom.value() <= 2 * error <= exact.bottom.value()
+}
+
 // The nearest decimal with this many places. A tie goes away from 0.
 fn Fraction.rounded(self, places: Size) -> Fraction {
+  claim is_nearest(result, places, self)
+
   scale = Integer.from_int(10).pow(places)
   top = @top.mul(scale).div_rounded(@bottom, :half_up) else panic("the bottom is above 0")
   Fraction(top, scale)
 }
 
 // Rounds to two places, or to more if that's needed to stay on the same side of each limit. So a
-// gap of 9.999 isn't shown as 10 when the minimum is 10.
-pub fn Fraction.text(self, limits: [Number] = []) -> Text {
+// gap of 9.999 isn't shown as 10 when the minimum is 10. Returns the decimal and its places.
+fn Fraction.rounded_beside(self, limits: [Number]) -> (Fraction, Size) {
+  claim result.1 >= 2 and is_nearest(result.0, result.1, self)
+  claim every limit in limits { is_under(result.0, limit) == is_under(self, limit) }
+  claim if limits.is_empty() { result.1 == 2 }
+
   var places: Size = 2
-  while limits.any(limit => {
-    @rounded(places).is_below(Fraction.of(limit)) != @is_below(Fraction.of(limit))
-  }) {
+  loop {
+    decimal = @rounded(places)
+    if limits.all(limit => decimal.is_below(Fraction.of(limit)) == @is_below(Fraction.of(limit))) {
+      return (decimal, places)
+    }
+
     places += 1
   }
+}
 
-  top = @rounded(places).top
+pub fn Fraction.text(self, limits: [Number] = []) -> Text {
+  (Fraction { top, .. }, places) = @rounded_beside(limits)
   digits = top.abs().decimal().pad_start(places + 1, '0')
   point = digits.size - places
   sign = if top.negative { "-" } else { "" }
