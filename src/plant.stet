@@ -71,12 +71,108 @@ pub data Entry { name: Text, heat: NonNegative, line: Int }
 // A fault in what the engineer wrote.
 pub data Mistake { line: Int, message: Text }
 
+// The plant has the listed streams, in order, and each has its listed exchangers, in order.
+spec fn is_as_listed(plant: Plant, listings: [Listing]) -> Bool {
+  plant.streams.size == listings.size and every index, listing in listings {
+    matches(plant.streams[index], plant.exchangers, listing)
+  }
+}
+
+spec fn matches(stream: Stream, exchangers: [Exchanger], listing: Listing) -> Bool {
+  stream.name == listing.name
+    and stream.side == listing.side
+    and stream.start == listing.start
+    and stream.per_degree == listing.per_degree
+    and stream.exchangers.size == listing.entries.size
+    and every position, entry in listing.entries {
+      id = stream.exchangers[position]
+      id < exchangers.size
+        and exchangers[id].name == entry.name
+        and exchangers[id].heat == entry.heat
+    }
+}
+
+// No name is listed twice on this side.
+spec fn has_no_repeat(listings: [Listing], side: Side) -> Bool {
+  every i, a in listings {
+    every j, b in listings {
+      every p in 0..a.entries.size {
+        every q in 0..b.entries.size {
+          if a.side == side and b.side == side and a.entries[p].name == b.entries[q].name {
+            i == j and p == q
+          }
+        }
+      }
+    }
+  }
+}
+
+spec fn has_partner(listings: [Listing], side: Side, entry: Entry) -> Bool {
+  any listing in listings {
+    listing.side == side.opposite
+      and any other in listing.entries { other.name == entry.name and other.heat == entry.heat }
+  }
+}
+
+// Each name is on exactly one hot stream and one cold stream, with the same heat.
+spec fn are_paired(listings: [Listing]) -> Bool {
+  has_no_repeat(listings, :hot) and has_no_repeat(listings, :cold) and every listing in listings {
+    every entry in listing.entries { has_partner(listings, listing.side, entry) }
+  }
+}
+
+spec fn is_named_at(listings: [Listing], stop: Stop, side: Side, name: Str) -> Bool {
+  stop.stream < listings.size
+    and listings[stop.stream].side == side
+    and stop.position < listings[stop.stream].entries.size
+    and listings[stop.stream].entries[stop.position].name == name
+}
+
+// The first `count` entries of a listing are in `stops`.
+spec fn has_stops(stops: Map<Text, Stop>, listings: [Listing], stream: Int, count: Int) -> Bool {
+  every position in 0..count {
+    stops.get(listings[stream].entries[position].name) is some(stop)
+      and stop.stream == stream
+      and stop.position == position
+  }
+}
+
 // Where each exchanger's name is listed on one side, in the order of the listings.
 fn find_stops(listings: [Listing], side: Side) -> Map<Text, Stop> {
+  claim succeeds == has_no_repeat(listings, side)
+  claim if succeeds {
+    every name, stop in result { is_named_at(listings, stop, side, name) }
+  }
+
+  claim if succeeds {
+    every stream, listing in listings {
+      listing.side != side or has_stops(result, listings, stream, listing.entries.size)
+    }
+  }
+
   var stops = Map<Text, Stop>()
   for stream, listing in listings {
+    invariant every name, stop in stops {
+      is_named_at(listings, stop, side, name) and stop.stream < stream
+    }
+
+    invariant every done in 0..stream {
+      listings[done].side != side or has_stops(stops, listings, done, listings[done].entries.size)
+    }
+
     if listing.side != side { continue }
     for position, entry in listing.entries {
+      invariant every name, stop in stops {
+        is_named_at(listings, stop, side, name)
+          and (stop.stream < stream or (stop.stream == stream and stop.position < position))
+      }
+
+      invariant every done in 0..stream {
+        listings[done].side != side or has_stops(stops, listings, done, listings[done].entries.size)
+      }
+
+      invariant has_stops(stops, listings, stream, position)
+
       if stops.get(entry.name) is some(earlier) {
         line = entry_at(listings, earlier).line
         fail Mistake {
@@ -104,11 +200,25 @@ pub fn number_text(number: Number) -> Text { number.text().without_trailing_zero
 
 // Pairs each exchanger on a hot stream with the one of the same name on a cold stream.
 pub fn Plant.join(listings: [Listing]) -> Plant {
+  claim never panics
+  claim succeeds == are_paired(listings)
+  claim if succeeds { is_as_listed(result, listings) }
+
   hot_stops = find_stops(listings, :hot)
   cold_stops = find_stops(listings, :cold)
 
   var exchangers = List<Exchanger>(), ids = Map<Text, Size>()
   for name, hot in hot_stops {
+    invariant every known, id in ids { id < exchangers.size and exchangers[id].name == known }
+    invariant every known, _ in hot_stops { ids.has(known) == not _rest.has(known) }
+    invariant every id, exchanger in exchangers {
+      ids.get(exchanger.name) == id
+        and hot_stops.get(exchanger.name) == exchanger.hot
+        and cold_stops.get(exchanger.name) == exchanger.cold
+        and entry_at(listings, exchanger.hot).heat == exchanger.heat
+        and entry_at(listings, exchanger.cold).heat == exchanger.heat
+    }
+
     on_hot = entry_at(listings, hot)
     cold = cold_stops.get(name) else fail unmatched(on_hot, :cold)
     on_cold = entry_at(listings, cold)
@@ -125,10 +235,16 @@ pub fn Plant.join(listings: [Listing]) -> Plant {
   }
 
   var streams = List<Stream>()
-  for listing in listings {
+  for index, listing in listings {
+    invariant streams.size == index
+    invariant every done, stream in streams { matches(stream, exchangers, listings[done]) }
+
     Listing { name, side, start, per_degree, entries } = listing
     var stream = Stream { name, side, start, per_degree }
-    for entry in entries {
+    for position, entry in entries {
+      invariant stream.exchangers.size == position
+      invariant every done, id in stream.exchangers { ids.get(entries[done].name) == id }
+
       stream.exchangers.push(ids.get(entry.name) else fail unmatched(entry, :hot))
     }
 
