@@ -1,5 +1,6 @@
 // Packs exchangers into columns, which are numbered from the left.
 import ./bends
+import ./jam { has_jam, is_jam, move_is_progress, progress }
 import ./plant { Exchanger, Plant, Side }
 import ./sweep { next_end, rank }
 
@@ -51,13 +52,19 @@ spec fn is_level(plant: Plant, placed: [List<Size>], exchanger: Exchanger) -> Bo
     == placed[exchanger.cold.stream].get(rank(plant, exchanger.cold))
 }
 
+spec fn cut_of(placed: [List<Size>]) -> [Size] { placed.map(row => row.size) }
+
 // Puts each end as far to the left as its streams' orders allow. Returns none if they conflict, so
 // that more links would have to bend.
 fn pack(plant: Plant, may_bend: [Bool]) -> List<Link>? {
   require may_bend.size == plant.exchangers.size
+  claim never panics
+  claim terminates
   claim if result is some(links) {
     keeps_order(plant, links) and every id, link in links { may_bend[id] or link.hot == link.cold }
   }
+
+  claim if result is none { has_jam(plant, may_bend) }
 
   var placed = List.filled(plant.streams.size, List<Size>()), column: Size = 0
   loop {
@@ -70,14 +77,22 @@ fn pack(plant: Plant, may_bend: [Bool]) -> List<Link>? {
       may_bend[id] or is_level(plant, placed, exchanger)
     }
 
+    invariant column <= progress(plant, cut_of(placed))
+    decreases 2 * plant.exchangers.size - column
+
     ready = List.filled_by(placed.size, stream => is_ready(plant, may_bend, placed, stream))
     if not ready.has(true) { break }
+    spec before = cut_of(placed)
     add_column(edit placed, ready, column)
+    proof move_is_progress(plant, before, cut_of(placed), ready.find(true) else never)
     column += 1
   }
 
   for index, stream in plant.streams {
-    if placed[index].size < stream.exchangers.size { return none }
+    if placed[index].size < stream.exchangers.size {
+      prove is_jam(plant, may_bend, cut_of(placed))
+      return none
+    }
   }
 
   plant.exchangers.map(exchanger => Link {
@@ -88,7 +103,9 @@ fn pack(plant: Plant, may_bend: [Bool]) -> List<Link>? {
 
 // The columns of each of the plant's exchangers.
 pub fn arrange(plant: Plant) -> List<Link> {
+  claim never panics
+  claim terminates
   claim keeps_order(plant, result)
 
-  pack(plant, bends.choose(plant)) else panic("the chosen bends resolve every conflict")
+  pack(plant, bends.choose(plant)) else never
 }
