@@ -6,7 +6,9 @@
 // furthest.
 part bends_proof
 
-import ./jam { has_jam, is_behind, is_cut, is_held, is_next, is_stuck, move_is_progress, progress }
+import ./jam {
+  has_jam, has_to_bend, is_behind, is_cut, is_held, is_next, is_stuck, move_is_progress, progress,
+}
 import ./plant { Plant }
 import ./sweep { next_end }
 
@@ -177,6 +179,7 @@ fn is_jammed(plant: Plant, may_bend: [Bool]) -> Bool {
 // Says for each exchanger whether its link bends. None of those that do could be straightened.
 pub fn choose(plant: Plant) -> List<Bool> {
   claim result.size == plant.exchangers.size and not has_jam(plant, result)
+  claim every id, is_bent in result { not is_bent or has_to_bend(plant, result, id) }
 
   bent = search(plant)
   var may_bend = List.filled(plant.exchangers.size, false)
@@ -188,8 +191,11 @@ pub fn choose(plant: Plant) -> List<Bool> {
   }
 
   // In a large plant, a later bend can make an earlier one needless.
-  for exchanger in bent {
+  for at, exchanger in bent {
     invariant may_bend.size == plant.exchangers.size and not has_jam(plant, may_bend)
+    invariant every id, is_bent in may_bend {
+      not is_bent or bent[at..].has(id) or has_to_bend(plant, may_bend, id)
+    }
 
     may_bend[exchanger] = false
     may_bend[exchanger] = is_jammed(plant, may_bend)

@@ -1,6 +1,8 @@
 // Packs exchangers into columns, which are numbered from the left.
+part columns_proof
+
 import ./bends
-import ./jam { has_jam, is_jam, move_is_progress, progress }
+import ./jam { has_jam, is_jam, is_stuck, move_is_progress, progress }
 import ./plant { Exchanger, Plant, Side }
 import ./sweep { next_end, rank }
 
@@ -23,6 +25,15 @@ pub spec fn keeps_order(plant: Plant, links: [Link]) -> Bool {
     }
   }
 }
+
+// The orders are kept, and every link is straight unless it may bend.
+spec fn fits(plant: Plant, may_bend: [Bool], links: [Link]) -> Bool {
+  keeps_order(plant, links)
+    and may_bend.size == links.size
+    and every id, link in links { may_bend[id] or link.hot == link.cold }
+}
+
+spec fn bends_in(links: [Link]) -> [Bool] { links.map(link => link.hot != link.cold) }
 
 // `placed` has the columns of each stream's ends so far, from the left.
 fn is_ready(plant: Plant, may_bend: [Bool], placed: [List<Size>], stream: Size) -> Bool {
@@ -60,10 +71,7 @@ fn pack(plant: Plant, may_bend: [Bool]) -> List<Link>? {
   require may_bend.size == plant.exchangers.size
   claim never panics
   claim terminates
-  claim if result is some(links) {
-    keeps_order(plant, links) and every id, link in links { may_bend[id] or link.hot == link.cold }
-  }
-
+  claim if result is some(links) { fits(plant, may_bend, links) }
   claim if result is none { has_jam(plant, may_bend) }
 
   var placed = List.filled(plant.streams.size, List<Size>()), column: Size = 0
@@ -106,6 +114,24 @@ pub fn arrange(plant: Plant) -> List<Link> {
   claim never panics
   claim terminates
   claim keeps_order(plant, result)
+
+  // No bent link could be straightened, however the ends were moved, without bending another.
+  claim every other: List<Link> {
+    if fits(plant, bends_in(result), other) { bends_in(other) == bends_in(result) }
+  }
+
+  // If the orders can be kept with no bend at all, no link is bent.
+  claim every other: List<Link> {
+    if keeps_order(plant, other) and other.all(link => link.hot == link.cold) {
+      result.all(link => not link.is_bent())
+    }
+  }
+
+  prove every other: List<Link> {
+    if keeps_order(plant, other) { not has_jam(plant, bends_in(other)) }
+  } by {
+    fitting_has_no_jam(plant, bends_in(other), other)
+  }
 
   pack(plant, bends.choose(plant)) else never
 }

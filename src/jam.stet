@@ -74,3 +74,14 @@ pub proof fn move_is_progress(plant: Plant, before: [Size], after: [Size], strea
     each => ends_passed(plant, after, each),
   )
 }
+
+// The exchanger's link can't be straight, unless one bends that `may_bend` doesn't allow to.
+pub spec fn has_to_bend(plant: Plant, may_bend: [Bool], id: Int) -> Bool {
+  every fewer: List<Bool> {
+    if is_within(fewer, may_bend) and not fewer[id] { has_jam(plant, fewer) }
+  }
+}
+
+pub spec fn is_within(fewer: [Bool], may_bend: [Bool]) -> Bool {
+  fewer.size == may_bend.size and every id in 0..fewer.size { may_bend[id] or not fewer[id] }
+}

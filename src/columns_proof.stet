@@ -1,0 +1,51 @@
+// Why no columns at all can fit a plant that has a jam.
+part of columns
+
+// The column of the end that has `passed` others to its left on a stream.
+spec fn column_at(plant: Plant, links: [Link], stream: Size, passed: Size) -> Int {
+  end = next_end(plant, stream, passed) else return 0
+  links[end.exchanger].column(plant.streams[stream].side)
+}
+
+proof fn columns_rise(plant: Plant, links: [Link], stream: Size, left: Size, right: Size) {
+  require keeps_order(plant, links), stream < plant.streams.size
+  require left < right < plant.streams[stream].exchangers.size
+  claim column_at(plant, links, stream, left) < column_at(plant, links, stream, right)
+  decreases right
+
+  if left < right - 1 { columns_rise(plant, links, stream, left, right - 1) }
+}
+
+// A waiting stream's next end is to the right of the next end on the stream that it's waiting for.
+// In a jam that's waiting too, and so on, but columns can't go on falling for ever.
+proof fn waiting_never_fits(
+  plant: Plant,
+  may_bend: [Bool],
+  cut: [Size],
+  links: [Link],
+  stream: Size,
+) {
+  require fits(plant, may_bend, links), is_stuck(plant, may_bend, cut), stream < cut.size
+  claim cut[stream] == plant.streams[stream].exchangers.size
+  decreases column_at(plant, links, stream, cut[stream])
+
+  if next_end(plant, stream, cut[stream]) is some(end) {
+    columns_rise(plant, links, end.other_stream, cut[end.other_stream], end.other_rank)
+    waiting_never_fits(plant, may_bend, cut, links, end.other_stream)
+  }
+}
+
+proof fn fitting_has_no_jam(plant: Plant, may_bend: [Bool], links: [Link]) {
+  require fits(plant, may_bend, links)
+  claim not has_jam(plant, may_bend)
+
+  prove every cut: List<Size> {
+    if is_stuck(plant, may_bend, cut) {
+      every index, stream in plant.streams { cut[index] == stream.exchangers.size }
+    }
+  } by {
+    prove every index, stream in plant.streams { cut[index] == stream.exchangers.size } by {
+      waiting_never_fits(plant, may_bend, cut, links, index)
+    }
+  }
+}
