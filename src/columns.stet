@@ -2,7 +2,7 @@
 part columns_proof
 
 import ./bends
-import ./jam { has_jam, is_jam, is_stuck, move_is_progress, progress }
+import ./jam { has_jam, is_cut, is_held, is_jam, is_stuck, move_is_progress, progress }
 import ./plant { Exchanger, Plant, Side }
 import ./sweep { next_end, rank }
 
@@ -34,6 +34,10 @@ spec fn fits(plant: Plant, may_bend: [Bool], links: [Link]) -> Bool {
 }
 
 spec fn bends_in(links: [Link]) -> [Bool] { links.map(link => link.hot != link.cold) }
+
+spec fn is_never_right_of(links: [Link], other: [Link]) -> Bool {
+  every id, link in links { link.hot <= other[id].hot and link.cold <= other[id].cold }
+}
 
 // `placed` has the columns of each stream's ends so far, from the left.
 fn is_ready(plant: Plant, may_bend: [Bool], placed: [List<Size>], stream: Size) -> Bool {
@@ -73,6 +77,11 @@ fn pack(plant: Plant, may_bend: [Bool]) -> List<Link>? {
   claim terminates
   claim if result is some(links) { fits(plant, may_bend, links) }
   claim if result is none { has_jam(plant, may_bend) }
+  claim if result is some(links) {
+    every other: List<Link> {
+      if fits(plant, may_bend, other) { is_never_right_of(links, other) }
+    }
+  }
 
   var placed = List.filled(plant.streams.size, List<Size>()), column: Size = 0
   loop {
@@ -85,12 +94,17 @@ fn pack(plant: Plant, may_bend: [Bool]) -> List<Link>? {
       may_bend[id] or is_level(plant, placed, exchanger)
     }
 
+    invariant every other: List<Link> {
+      if fits(plant, may_bend, other) { keeps_left_of(plant, placed, column, other) }
+    }
+
     invariant column <= progress(plant, cut_of(placed))
     decreases 2 * plant.exchangers.size - column
 
     ready = List.filled_by(placed.size, stream => is_ready(plant, may_bend, placed, stream))
     if not ready.has(true) { break }
     spec before = cut_of(placed)
+    proof all_wait_for_the_left(plant, may_bend, before)
     add_column(edit placed, ready, column)
     proof move_is_progress(plant, before, cut_of(placed), ready.find(true) else never)
     column += 1
@@ -118,6 +132,11 @@ pub fn arrange(plant: Plant) -> List<Link> {
   // No bent link could be straightened, however the ends were moved, without bending another.
   claim every other: List<Link> {
     if fits(plant, bends_in(result), other) { bends_in(other) == bends_in(result) }
+  }
+
+  // With those bends, no end could be further left.
+  claim every other: List<Link> {
+    if fits(plant, bends_in(result), other) { is_never_right_of(result, other) }
   }
 
   // If the orders can be kept with no bend at all, no link is bent.

@@ -1,4 +1,4 @@
-// Why no columns at all can fit a plant that has a jam.
+// Why no columns at all fit a plant that has a jam, and none are further left than `pack`'s.
 part of columns
 
 // The column of the end that has `passed` others to its left on a stream.
@@ -46,6 +46,45 @@ proof fn fitting_has_no_jam(plant: Plant, may_bend: [Bool], links: [Link]) {
   } by {
     prove every index, stream in plant.streams { cut[index] == stream.exchangers.size } by {
       waiting_never_fits(plant, may_bend, cut, links, index)
+    }
+  }
+}
+
+// No end that's placed is to the right of where `other` has it, and `other` has none of the rest to
+// the left of `column`.
+spec fn keeps_left_of(plant: Plant, placed: [List<Size>], column: Int, other: [Link]) -> Bool {
+  every stream, row in placed {
+    (every at in 0..row.size { row[at] <= column_at(plant, other, stream, at) })
+      and (row.size == plant.streams[stream].exchangers.size
+        or column <= column_at(plant, other, stream, row.size))
+  }
+}
+
+// The next end of each waiting stream is to the right of that of the stream that it's waiting for.
+spec fn waits_for_the_left(
+  plant: Plant,
+  may_bend: [Bool],
+  cut: [Size],
+  links: [Link],
+  stream: Size,
+) -> Bool {
+  end = next_end(plant, stream, cut[stream]) else return true
+  not is_held(plant, may_bend, cut, stream)
+    or column_at(plant, links, end.other_stream, cut[end.other_stream])
+      < column_at(plant, links, stream, cut[stream])
+}
+
+proof fn all_wait_for_the_left(plant: Plant, may_bend: [Bool], cut: [Size]) {
+  require is_cut(plant, cut)
+  claim every links: List<Link> {
+    every stream in 0..cut.size {
+      if fits(plant, may_bend, links) { waits_for_the_left(plant, may_bend, cut, links, stream) }
+    }
+  } by {
+    if fits(plant, may_bend, links)
+        and is_held(plant, may_bend, cut, stream)
+        and next_end(plant, stream, cut[stream]) is some(end) {
+      columns_rise(plant, links, end.other_stream, cut[end.other_stream], end.other_rank)
     }
   }
 }
