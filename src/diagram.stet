@@ -13,7 +13,7 @@ const arrow_length = 14
 const line_height = 15
 const corner_radius = 6
 
-fn widest(labels: [Label]) -> Int { labels.map(label => label.width()).max() else 0 }
+fn widest(labels: [Label]) -> Size { labels.map(label => label.width()).max() else 0 }
 
 // The texts that go with a stream. Its temperatures are in the order that it reaches them.
 data StreamLabels { name: Label, per_degree: Label, temperatures: List<Label> }

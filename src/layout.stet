@@ -2,7 +2,9 @@
 //
 // Hot streams lie above cold ones, and bent links run sideways in the space between. A column has a
 // lane for each of its links, and the gutters between columns are left clear for temperatures.
-import ./columns { Link }
+part layout_proof
+
+import ./columns { Link, keeps_order }
 import ./plant { Plant, Side }
 
 pub const end_radius = 10
@@ -24,7 +26,7 @@ pub data Route { hot_x: Int = 0, cold_x: Int = 0, bend_y: Int? = none }
 
 // Where the grid starts, and how wide its texts are. There's a label for each exchanger, which
 // starts at the left edge of its cold end.
-pub data Room { left: Int, top: Int, temperature_width: Int, label_widths: List<Int> }
+pub data Room { left: Int, top: Int, temperature_width: Size, label_widths: List<Int> }
 
 // Gutter n is to the left of column n, and one more follows the last column.
 pub data Layout {
@@ -35,14 +37,63 @@ pub data Layout {
   bottom: Int,
 }
 
+// Along each line, a hot stream's exchangers go from left to right, and a cold one's the other way.
+pub spec fn draws_in_order(plant: Plant, routes: [Route]) -> Bool {
+  routes.size == plant.exchangers.size and every stream in plant.streams {
+    every position in 1..stream.exchangers.size {
+      earlier = routes[stream.exchangers[position - 1]]
+      later = routes[stream.exchangers[position]]
+      if stream.side is :hot { earlier.hot_x < later.hot_x } else { earlier.cold_x > later.cold_x }
+    }
+  }
+}
+
+// Gutters and columns take turns from left to right, and each gutter has room for a temperature.
+pub spec fn take_turns(gutters: [Span], columns: [Span], width: Int) -> Bool {
+  gutters.size == columns.size + 1
+    and (every gutter in gutters { gutter.left + width <= gutter.right })
+    and every at, column in columns {
+      (every before in 0..=at { gutters[before].right <= column.left })
+        and (every after in at + 1..columns.size { column.right <= columns[after].left })
+        and every after in at + 1..gutters.size { column.right <= gutters[after].left }
+    }
+}
+
+// The whole circle of an end at `x` is inside this column.
+pub spec fn is_inside(x: Int, columns: [Span], column: Size) -> Bool {
+  column < columns.size
+    and columns[column].left + end_radius < x < columns[column].right - end_radius
+}
+
+pub spec fn are_in_columns(layout: Layout, links: [Link]) -> Bool {
+  layout.routes.size == links.size and every id, route in layout.routes {
+    is_inside(route.hot_x, layout.columns, links[id].hot)
+      and is_inside(route.cold_x, layout.columns, links[id].cold)
+  }
+}
+
+// Two circles of radius 10 don't touch, nor does either touch the other's link.
+spec fn are_apart(x: Int, other_x: Int) -> Bool { x - other_x > 24 or other_x - x > 24 }
+
+spec fn stand_apart(a: Route, b: Route) -> Bool {
+  are_apart(a.hot_x, b.hot_x)
+    and are_apart(a.hot_x, b.cold_x)
+    and are_apart(a.cold_x, b.hot_x)
+    and are_apart(a.cold_x, b.cold_x)
+}
+
 // A straight link, or one half of a bent one.
 data Lane { exchanger: Size, has_hot_end: Bool, has_cold_end: Bool }
 
 // In each column, the link that reaches furthest down comes first. That way no link passes through
 // a label, since those extend to the right.
 fn lanes_by_column(plant: Plant, links: [Link]) -> List<List<Lane>> {
+  claim are_lanes_of(result, links, links.size)
+
   var lanes = List<List<Lane>>()
   for exchanger, link in links {
+    invariant are_lanes_of(lanes, links, exchanger)
+
     lanes.grow_to(max(link.hot, link.cold) + 1, [])
     lanes[link.cold].push(Lane { exchanger, has_hot_end: not link.is_bent(), has_cold_end: true })
     if link.is_bent() {
@@ -51,20 +102,50 @@ fn lanes_by_column(plant: Plant, links: [Link]) -> List<List<Lane>> {
   }
 
   for edit column in lanes {
+    invariant are_lanes_of(lanes, links, links.size)
+
     column.sort_by(lane => (not lane.has_cold_end, -plant.exchangers[lane.exchanger].cold.stream))
   }
 
   lanes
 }
 
-fn Layout.place_columns(edit self, lanes: [List<Lane>], room: Room) {
+fn Layout.place_columns(edit self, plant: Plant, links: [Link], room: Room) {
+  proved require @columns.is_empty() and @gutters.is_empty()
+  proved require @routes.size == links.size and every route in @routes { route == Route {} }
+  claim take_turns(@gutters, @columns, room.temperature_width) and are_in_columns(self, links)
+  claim every id, route in @routes {
+    route.bend_y is none and (route.hot_x != route.cold_x) == links[id].is_bent()
+  }
+
+  claim every id, route in @routes {
+    every other in 0..id { stand_apart(route, @routes[other]) }
+  }
+
+  claim @stream_ys == old @stream_ys and @bottom == old @bottom
+
+  lanes = lanes_by_column(plant, links)
   gutter_width = room.temperature_width + 2 * padding
   var left = room.left + gutter_width
   @gutters.push(Span { left: room.left, right: left })
-  for column in lanes {
+  for done, column in lanes {
+    invariant @columns.size == done and take_turns(@gutters, @columns, room.temperature_width)
+    invariant (every gutter in @gutters { gutter.right <= left })
+      and every each in @columns { each.right <= left }
+    invariant every at, each in @columns { each.right == each.left + lanes[at].size * lane_width }
+    invariant are_placed(@routes, links, lanes, @columns)
+
     right = left + column.size * lane_width
     var next_left = right + gutter_width
     for index, lane in column {
+      invariant next_left >= right + gutter_width
+      invariant are_placed(@routes, links, lanes, @columns)
+      invariant every each in column[..index] {
+        route = @routes[each.exchanger]
+        (not each.has_hot_end or is_in_lane(route.hot_x, each.exchanger, column, left))
+          and (not each.has_cold_end or is_in_lane(route.cold_x, each.exchanger, column, left))
+      }
+
       x = left + index * lane_width + lane_width / 2
       if lane.has_hot_end { @routes[lane.exchanger].hot_x = x }
       if lane.has_cold_end {
@@ -89,6 +170,8 @@ fn Layout.place_streams(edit self, plant: Plant, side: Side) {
 
 // Gives each bent link a level track. Links whose sideways runs don't overlap share one.
 fn Layout.place_bends(edit self) {
+  claim keep_their_ends(@routes, old @routes)
+
   var runs = List<(Int, Int, Size)>()
   for exchanger, route in @routes {
     if route.hot_x == route.cold_x { continue }
@@ -97,6 +180,8 @@ fn Layout.place_bends(edit self) {
 
   var track_ends = List<Int>()
   for (left, right, exchanger) in runs.sorted() {
+    invariant keep_their_ends(@routes, old @routes)
+
     track = track_ends.find_where(end => end < left) else track_ends.size
     track_ends.grow_to(track + 1, right)
     track_ends[track] = right
@@ -107,6 +192,19 @@ fn Layout.place_bends(edit self) {
 }
 
 pub fn Layout.new(plant: Plant, links: [Link], room: Room) -> Layout {
+  proved require keeps_order(plant, links)
+  claim draws_in_order(plant, result.routes)
+  claim take_turns(result.gutters, result.columns, room.temperature_width)
+    and are_in_columns(result, links)
+
+  // A link is vertical just when its ends are in one column.
+  claim every id, route in result.routes { (route.hot_x != route.cold_x) == links[id].is_bent() }
+
+  // No link runs down along another, or through another's end.
+  claim every id, route in result.routes {
+    every other in 0..id { stand_apart(route, result.routes[other]) }
+  }
+
   var layout = Layout {
     stream_ys: List.filled(plant.streams.size, 0),
     routes: List.filled(links.size, Route {}),
@@ -115,7 +213,7 @@ pub fn Layout.new(plant: Plant, links: [Link], room: Room) -> Layout {
     bottom: room.top,
   }
 
-  layout.place_columns(lanes_by_column(plant, links), room)
+  layout.place_columns(plant, links, room)
   layout.place_streams(plant, :hot)
   layout.place_bends()
   layout.place_streams(plant, :cold)
