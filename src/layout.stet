@@ -82,6 +82,24 @@ spec fn stand_apart(a: Route, b: Route) -> Bool {
     and are_apart(a.cold_x, b.cold_x)
 }
 
+// If both links run sideways, they do so at different heights or over different stretches.
+spec fn bend_apart(a: Route, b: Route) -> Bool {
+  (some(a_y), some(b_y)) = (a.bend_y, b.bend_y) else return true
+  (a_y - b_y).abs() > 12
+    or max(a.hot_x, a.cold_x) < min(b.hot_x, b.cold_x)
+    or max(b.hot_x, b.cold_x) < min(a.hot_x, a.cold_x)
+}
+
+// Hot streams are above cold ones, and each group is in the order listed. No two lines are close.
+spec fn are_stacked(plant: Plant, ys: [Int]) -> Bool {
+  ys.size == plant.streams.size and every i, a in plant.streams {
+    every j, b in plant.streams {
+      is_above = if a.side == b.side { i < j } else { a.side is :hot }
+      if is_above { ys[i] + 50 < ys[j] }
+    }
+  }
+}
+
 // A straight link, or one half of a bent one.
 data Lane { exchanger: Size, has_hot_end: Bool, has_cold_end: Bool }
 
@@ -161,7 +179,12 @@ fn Layout.place_columns(edit self, plant: Plant, links: [Link], room: Room) {
 }
 
 fn Layout.place_streams(edit self, plant: Plant, side: Side) {
+  proved require @stream_ys.size == plant.streams.size
+  claim only_moves_side(plant, side, plant.streams.size, old self, self)
+
   for index, stream in plant.streams {
+    invariant only_moves_side(plant, side, index, old self, self)
+
     if stream.side != side { continue }
     @stream_ys[index] = @bottom + above_stream
     @bottom += above_stream + if side is :hot { below_hot } else { below_cold }
@@ -170,17 +193,37 @@ fn Layout.place_streams(edit self, plant: Plant, side: Side) {
 
 // Gives each bent link a level track. Links whose sideways runs don't overlap share one.
 fn Layout.place_bends(edit self) {
-  claim keep_their_ends(@routes, old @routes)
+  proved require every route in @routes { route.bend_y is none }
+  claim keep_their_ends(@routes, old @routes) and @bottom > old @bottom
+  claim every route in @routes {
+    if route.bend_y is some(y) {
+      route.hot_x != route.cold_x and old @bottom < y < @bottom
+    } else {
+      route.hot_x == route.cold_x
+    }
+  }
+
+  claim every id, route in @routes {
+    every other in 0..id { bend_apart(route, @routes[other]) }
+  }
 
   var runs = List<(Int, Int, Size)>()
   for exchanger, route in @routes {
+    invariant are_runs_of(runs, @routes, exchanger)
+
     if route.hot_x == route.cold_x { continue }
     runs.push((min(route.hot_x, route.cold_x), max(route.hot_x, route.cold_x), exchanger))
   }
 
   var track_ends = List<Int>()
-  for (left, right, exchanger) in runs.sorted() {
-    invariant keep_their_ends(@routes, old @routes)
+  runs.sort()
+  for done, (left, right, exchanger) in runs {
+    invariant keep_their_ends(@routes, old @routes) and are_runs_of(runs, @routes, @routes.size)
+    invariant every run in runs[..done] { @routes[run.2].bend_y is not none }
+    invariant every route in @routes { is_on_track(route, track_ends, @bottom) }
+    invariant every id, route in @routes {
+      every other in 0..id { bend_apart(route, @routes[other]) }
+    }
 
     track = track_ends.find_where(end => end < left) else track_ends.size
     track_ends.grow_to(track + 1, right)
@@ -203,6 +246,23 @@ pub fn Layout.new(plant: Plant, links: [Link], room: Room) -> Layout {
   // No link runs down along another, or through another's end.
   claim every id, route in result.routes {
     every other in 0..id { stand_apart(route, result.routes[other]) }
+  }
+
+  // A link runs sideways just when it has to, between the two groups of streams and along no other.
+  claim are_stacked(plant, result.stream_ys)
+  claim every id, route in result.routes {
+    (route.bend_y is not none) == links[id].is_bent()
+      and every other in 0..id { bend_apart(route, result.routes[other]) }
+  }
+
+  claim every y in result.routes.filter_map(route => route.bend_y) {
+    every index, stream in plant.streams {
+      if stream.side is :hot {
+        result.stream_ys[index] + 20 < y
+      } else {
+        y + 20 < result.stream_ys[index]
+      }
+    }
   }
 
   var layout = Layout {

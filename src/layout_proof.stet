@@ -43,3 +43,51 @@ spec fn keep_their_ends(routes: [Route], before: [Route]) -> Bool {
     route.hot_x == before[id].hot_x and route.cold_x == before[id].cold_x
   }
 }
+
+// Of the first `count` streams, those of one side have been stacked below what was there before.
+spec fn only_moves_side(
+  plant: Plant,
+  side: Side,
+  count: Int,
+  before: Layout,
+  after: Layout,
+) -> Bool {
+  ys = after.stream_ys
+  ys.size == plant.streams.size
+    and before.stream_ys.size == ys.size
+    and before.bottom <= after.bottom
+    and every index, stream in plant.streams {
+      if stream.side == side and index < count {
+        before.bottom + above_stream <= ys[index] <= after.bottom - below_hot
+          and every earlier in 0..index {
+            plant.streams[earlier].side != side
+              or ys[earlier] + above_stream + below_hot <= ys[index]
+          }
+      } else {
+        ys[index] == before.stream_ys[index]
+      }
+    }
+}
+
+// Each run is a bent link's, and each bent link of the first `count` has one.
+spec fn are_runs_of(runs: [(Int, Int, Size)], routes: [Route], count: Int) -> Bool {
+  (every (left, right, id) in runs {
+    id < routes.size
+      and left < right
+      and left == min(routes[id].hot_x, routes[id].cold_x)
+      and right == max(routes[id].hot_x, routes[id].cold_x)
+  })
+    and every id in 0..count {
+      routes[id].hot_x == routes[id].cold_x or any run in runs { run.2 == id }
+    }
+}
+
+// If the link has been given a track, it doesn't reach past that track's end.
+spec fn is_on_track(route: Route, track_ends: [Int], top: Int) -> Bool {
+  y = route.bend_y else return true
+  track = (y - top) / track_spacing
+  route.hot_x != route.cold_x
+    and 0 <= track < track_ends.size
+    and y == top + track * track_spacing + track_spacing / 2
+    and max(route.hot_x, route.cold_x) <= track_ends[track]
+}
