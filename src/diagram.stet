@@ -1,8 +1,8 @@
 // Draws the grid diagram.
 import markup
-import ./columns { Link }
-import ./layout { Layout, Room, Route, end_radius }
-import ./plant { Stream, number_text }
+import ./columns { Link, keeps_order }
+import ./layout { Layout, Room, Route, are_in_columns, draws_in_order, end_radius, take_turns }
+import ./plant { Plant, Stream, number_text }
 import ./plant_file { PlantFile, Units }
 import ./svg { Label }
 import ./thermal { Balance, Gap }
@@ -49,29 +49,52 @@ fn stream_line(stream: Stream, left: Int, right: Int, y: Int) -> Html {
     """
 }
 
-// The first and last temperatures go at the ends of the line, and each other one goes in the gutter
-// that's midway between its two exchangers.
-fn stream_temperatures(
-  stream: Stream,
-  labels: [Label],
-  links: [Link],
-  grid: Layout,
-  y: Int,
-) -> Html {
-  last_gutter = grid.gutters.size - 1
-  (inlet, outlet) = if stream.side is :hot { (0, last_gutter) } else { (last_gutter, 0) }
-  var spots: List<(Int, Int)> = [(0, inlet)]
-  for position in 1..stream.exchangers.size {
-    before = links[stream.exchangers[position - 1]].column(stream.side)
-    after = links[stream.exchangers[position]].column(stream.side)
-    spots.push((position, (before + after + 1) / 2))
+// Says that `x` is past the stream's first `count` exchangers, and short of the next one.
+spec fn is_between(stream: Stream, routes: [Route], count: Int, x: Int) -> Bool {
+  0 <= count <= stream.exchangers.size
+    and (count == 0 or downstream(stream, routes, count - 1, x) > end_radius)
+    and (count == stream.exchangers.size or downstream(stream, routes, count, x) < -end_radius)
+}
+
+// How far a stream flows from its exchanger at `position` to reach `x`.
+spec fn downstream(stream: Stream, routes: [Route], position: Int, x: Int) -> Int {
+  route = routes[stream.exchangers[position]]
+  if stream.side is :hot { x - route.hot_x } else { route.cold_x - x }
+}
+
+// Gives the x of each temperature, with the number of exchangers before it. The first and last go
+// at the ends of the line, and each other one goes in the gutter that's midway between its
+// exchangers.
+fn temperature_spots(plant: Plant, index: Size, links: [Link], grid: Layout) -> List<(Int, Int)> {
+  proved require index < plant.streams.size and keeps_order(plant, links)
+  proved require take_turns(grid.gutters, grid.columns, 0) and are_in_columns(grid, links)
+  claim every (count, x) in result { is_between(plant.streams[index], grid.routes, count, x) }
+
+  // No temperature is left out.
+  claim every count in 0..=plant.streams[index].exchangers.size {
+    count < result.size and result[count].0 == count
   }
 
-  if outlet != inlet { spots.push((stream.exchangers.size, outlet)) }
+  stream = plant.streams[index]
+  last_gutter = grid.gutters.size - 1
+  (inlet, outlet) = if stream.side is :hot { (0, last_gutter) } else { (last_gutter, 0) }
+  var spots: List<(Int, Int)> = [(0, grid.gutters[inlet].middle())]
+  for position in 1..stream.exchangers.size {
+    invariant spots.size == position
+    invariant every at, (count, x) in spots {
+      count == at and is_between(stream, grid.routes, count, x)
+    }
 
-  Html.join(spots.map(((position, gutter)) => {
-    labels[position].at(grid.gutters[gutter].middle(), y - 10, :middle)
-  }))
+    before = links[stream.exchangers[position - 1]].column(stream.side)
+    after = links[stream.exchangers[position]].column(stream.side)
+    spots.push((position, grid.gutters[(before + after + 1) / 2].middle()))
+  }
+
+  if outlet != inlet {
+    spots.push((stream.exchangers.size, grid.gutters[outlet].middle()))
+  }
+
+  spots
 }
 
 fn tone_of(gap: Gap) -> Str {
@@ -119,6 +142,8 @@ fn link_end(x: Int, y: Int, gap: Gap) -> Html {
 }
 
 fn exchanger_group(file: PlantFile, grid: Layout, id: Size, gap: Gap, labels: [Label]) -> Html {
+  proved require draws_in_order(file.plant, grid.routes)
+
   exchanger = file.plant.exchangers[id]
   route = grid.routes[id]
   hot_y = grid.stream_ys[exchanger.hot.stream]
@@ -184,7 +209,9 @@ pub fn draw(file: PlantFile, balance: Balance) -> Text {
     elements.push(labels[index].name.at(room.left - 12, y - 2, :end))
     elements.push(labels[index].per_degree.at(room.left - 12, y + 14, :end))
     elements.push(stream_line(stream, room.left, right, y))
-    elements.push(stream_temperatures(stream, labels[index].temperatures, links, grid, y))
+    for (count, x) in temperature_spots(file.plant, index, links, grid) {
+      elements.push(labels[index].temperatures[count].at(x, y - 10, :middle))
+    }
   }
 
   for id, lines in link_labels {
