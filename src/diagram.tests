@@ -106,7 +106,8 @@ test "each stream has its own name, heat per degree and direction" (sketched: Sk
     expect (line.int("x1") < line.int("x2")) == (listing.side is :hot)
 
     tip = line.int("x2") + if listing.side is :hot { arrow_length } else { -arrow_length }
-    expect arrows.any(arrow => arrow.text("points").starts_with("{tip},{line.int("y2")} "))
+    (back, y) = (line.int("x2"), line.int("y2"))
+    expect arrows.any(arrow => arrow.text("points") == "{tip},{y} {back},{y - 6} {back},{y + 6}")
   }
 }
 
@@ -160,7 +161,13 @@ test "each link joins its two ends, and is flagged by their temperatures" (sketc
 
     gap = model.gap(written.listings, exchanger.name)
     is_flagged = gap.is_under(model.exact(written.minimum_gap))
-    for part in [exchanger.link, exchanger.hot, exchanger.cold] {
+    for part in [
+      exchanger.link,
+      exchanger.hot,
+      exchanger.cold,
+      exchanger.texts[0],
+      exchanger.texts[2],
+    ] {
       expect part.has_class("flagged") == is_flagged
     }
 
@@ -170,7 +177,9 @@ test "each link joins its two ends, and is flagged by their temperatures" (sketc
   }
 
   count = if flagged == 0 { "none" } else { "{flagged}" }
-  expect image.contains(" · {count} below the minimum gap of ")
+  minimum = "{model.exact(written.minimum_gap).text(places: 6)} {written.units.temperature}"
+  expect picture.with_class(image, "note")[0].content.split_text(" · ").get(1)
+    == "{count} below the minimum gap of {minimum}"
 }
 
 test "each exchanger's own name, heat and gap are just below its cold end" (sketched: Sketch) {
@@ -216,6 +225,8 @@ fn Area.overlaps(self, other: Area) -> Bool {
   @left < other.right and other.left < @right and @top < other.bottom and other.top < @bottom
 }
 
+fn Area.is_upright(self) -> Bool { @bottom - @top > @right - @left }
+
 fn text_area(label: Element) -> Area {
   font = Font.all.first_where(each => label.has_class(each.name)) else panic("a label has a font")
   width = font.width(label.content)
@@ -254,4 +265,57 @@ test "every label is on the page, and nothing covers it" (sketched: Sketch) {
     expect not taken.any(other => other.overlaps(area))
     taken.push(area)
   }
+}
+
+test "a link only runs down or toward its cold end, and bends just where the plant's columns do" (
+  sketched: Sketch,
+) {
+  (written, image) = drawn_sketch(sketched)
+  links = columns.arrange(plant_file.parse(written.text()).plant)
+  bands = picture.with_class(image, "column")
+  for id, exchanger in picture.exchangers(image) {
+    for (end, column) in [(exchanger.hot, links[id].hot), (exchanger.cold, links[id].cold)] {
+      expect 0 < end.int("cx") - bands[column].int("x") < bands[column].int("width")
+      expect 0 < end.int("cy") - bands[column].int("y") < bands[column].int("height")
+    }
+
+    points = exchanger.link.points()
+    expect (points.size > 2) == links[id].is_bent()
+    toward = (exchanger.cold.int("cx") - exchanger.hot.int("cx")).sign()
+    for at in 1..points.size {
+      step = ((points[at].0 - points[at - 1].0).sign(), (points[at].1 - points[at - 1].1).sign())
+      expect step == (0, 1) or (toward != 0 and step == (toward, 0))
+    }
+  }
+}
+
+test "two links meet only where they cross, and never at an end" (sketched: Sketch) {
+  shown = picture.exchangers(drawn_sketch(sketched).1)
+  for id, exchanger in shown {
+    own = ink_areas(exchanger.link)
+    for other in shown[..id] + shown[id + 1..] {
+      for area in ink_areas(other.link) {
+        expect not (ink_areas(exchanger.hot) + ink_areas(exchanger.cold)).any(
+          end => end.overlaps(area)
+        )
+        expect own.all(each => not each.overlaps(area) or each.is_upright() != area.is_upright())
+      }
+    }
+  }
+}
+
+test "the whole page is in view, and its backgrounds are painted first" {
+  all = picture.elements(drawn(samples.orange_juice_text))
+  expect all[0].text("viewBox") == "0 0 {all[0].int("width")} {all[0].int("height")}"
+
+  last_background =
+    all.find_last_where(element => element.tag == "rect") else panic("there's paper")
+  for element in all[..last_background] {
+    expect ink_areas(element).is_empty()
+    if element.tag == "text" {
+      expect text_area(element).bottom < all[last_background].int("y")
+    }
+  }
+
+  expect all.first_where(element => element.tag is "rect" | "text")?.has_class("paper") == true
 }

@@ -38,6 +38,28 @@ test "flagged exchangers are listed, by the plant's minimum or the option's" wit
   })
 }
 
+test "a gap that's a hair below the option's minimum reads that way everywhere" with scenarios {
+  plant = """
+    units K W
+    minimum-gap 0
+    hot A
+    start 30
+    per-degree 1
+    exchanger E 0.001
+    cold B
+    start 20
+    per-degree 1
+    exchanger E 0.001
+    """
+  with_tool(() => {
+    result = run_command("- --minimum-gap 10", input: plant)
+    expect result.exit_code == 0
+    expect result.stderr == "heatgrid: E has a gap of 9.999 K, below the minimum of 10 K\n"
+    expect result.stdout.contains(">gap 9.999 K, too low<")
+    expect result.stdout.contains(">1 exchanger · 1 below the minimum gap of 10 K<")
+  })
+}
+
 test "--out saves what would have been printed" with scenarios {
   with_tool(() => {
     printed = run_command("plant.txt")

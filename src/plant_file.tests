@@ -53,6 +53,12 @@ test "a mistake is reported with its line" {
   expect refusal("hot A\nstart 1\nper-degree 1\nexchanger E 5") == "4: E isn't on any cold stream"
 }
 
+test "case matters in an exchanger's name, and a run of spaces doesn't" {
+  streams = "hot A\nstart 1\nper-degree 1\nexchanger Pump #2 0\ncold A\nstart 1\nper-degree 1\n"
+  expect refusal(streams + "exchanger Pump \t #2 0") == "accepted"
+  expect refusal(streams + "exchanger pump #2 0") == "4: Pump #2 isn't on any cold stream"
+}
+
 test "a number that's out of range is refused" {
   expect refusal("minimum-gap -1") == "1: the gap can't be negative"
   expect refusal("hot A\nper-degree 0") == "2: the heat per degree has to be above 0"
