@@ -184,7 +184,6 @@ pub fn choose(plant: Plant) -> List<Bool> {
   bent = search(plant)
   var may_bend = List.filled(plant.exchangers.size, false)
   for at, exchanger in bent {
-    invariant may_bend.size == plant.exchangers.size
     invariant every id in 0..may_bend.size { may_bend[id] == bent[..at].has(id) }
 
     may_bend[exchanger] = true

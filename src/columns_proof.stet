@@ -7,15 +7,6 @@ spec fn column_at(plant: Plant, links: [Link], stream: Size, passed: Size) -> In
   links[end.exchanger].column(plant.streams[stream].side)
 }
 
-proof fn columns_rise(plant: Plant, links: [Link], stream: Size, left: Size, right: Size) {
-  require keeps_order(plant, links), stream < plant.streams.size
-  require left < right < plant.streams[stream].exchangers.size
-  claim column_at(plant, links, stream, left) < column_at(plant, links, stream, right)
-  decreases right
-
-  if left < right - 1 { columns_rise(plant, links, stream, left, right - 1) }
-}
-
 // A waiting stream's next end is to the right of the next end on the stream that it's waiting for.
 // In a jam that's waiting too, and so on, but columns can't go on falling for ever.
 proof fn waiting_never_fits(
@@ -30,7 +21,6 @@ proof fn waiting_never_fits(
   decreases column_at(plant, links, stream, cut[stream])
 
   if next_end(plant, stream, cut[stream]) is some(end) {
-    columns_rise(plant, links, end.other_stream, cut[end.other_stream], end.other_rank)
     waiting_never_fits(plant, may_bend, cut, links, end.other_stream)
   }
 }
@@ -79,12 +69,6 @@ proof fn all_wait_for_the_left(plant: Plant, may_bend: [Bool], cut: [Size]) {
   claim every links: List<Link> {
     every stream in 0..cut.size {
       if fits(plant, may_bend, links) { waits_for_the_left(plant, may_bend, cut, links, stream) }
-    }
-  } by {
-    if fits(plant, may_bend, links)
-        and is_held(plant, may_bend, cut, stream)
-        and next_end(plant, stream, cut[stream]) is some(end) {
-      columns_rise(plant, links, end.other_stream, cut[end.other_stream], end.other_rank)
     }
   }
 }

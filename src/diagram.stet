@@ -81,9 +81,6 @@ fn temperature_spots(plant: Plant, index: Size, links: [Link], grid: Layout) -> 
   var spots: List<(Int, Int)> = [(0, grid.gutters[inlet].middle())]
   for position in 1..stream.exchangers.size {
     invariant spots.size == position
-    invariant every at, (count, x) in spots {
-      count == at and is_between(stream, grid.routes, count, x)
-    }
 
     before = links[stream.exchangers[position - 1]].column(stream.side)
     after = links[stream.exchangers[position]].column(stream.side)

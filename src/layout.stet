@@ -183,6 +183,7 @@ fn Layout.place_streams(edit self, plant: Plant, side: Side) {
   claim only_moves_side(plant, side, plant.streams.size, old self, self)
 
   for index, stream in plant.streams {
+    // Each stream of this side goes below the ones before it.
     invariant only_moves_side(plant, side, index, old self, self)
 
     if stream.side != side { continue }
@@ -218,9 +219,10 @@ fn Layout.place_bends(edit self) {
   var track_ends = List<Int>()
   runs.sort()
   for done, (left, right, exchanger) in runs {
-    invariant keep_their_ends(@routes, old @routes) and are_runs_of(runs, @routes, @routes.size)
     invariant every run in runs[..done] { @routes[run.2].bend_y is not none }
     invariant every route in @routes { is_on_track(route, track_ends, @bottom) }
+
+    // A run only joins a track that ends to its left, so it's clear of the runs already there.
     invariant every id, route in @routes {
       every other in 0..id { bend_apart(route, @routes[other]) }
     }

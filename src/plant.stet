@@ -152,14 +152,6 @@ fn find_stops(listings: [Listing], side: Side) -> Map<Text, Stop> {
 
   var stops = Map<Text, Stop>()
   for stream, listing in listings {
-    invariant every name, stop in stops {
-      is_named_at(listings, stop, side, name) and stop.stream < stream
-    }
-
-    invariant every done in 0..stream {
-      listings[done].side != side or has_stops(stops, listings, done, listings[done].entries.size)
-    }
-
     if listing.side != side { continue }
     for position, entry in listing.entries {
       invariant every name, stop in stops {
