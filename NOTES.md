@@ -30,6 +30,7 @@
 - A number with more than 6 decimal places, or beyond about 9.2 trillion, is refused, never rounded.
 - Names may contain spaces, and a run of spaces counts as one. Case matters in an exchanger's name.
   Two streams may have the same name.
+- A control character that SVG can't hold is drawn as "�".
 - A plant needs at least one stream, but a stream needs no exchangers.
 - `#` starts a comment only at the start of a line, so "Pump #2" is a name.
 - `--out` replaces its file whole or not at all, and refuses the file that's named as the plant.

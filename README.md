@@ -37,23 +37,38 @@ the diagram couldn't be written.
 - `--minimum-gap` overrides the `minimum-gap` line. One of them is needed.
 - The units are only labels, so any consistent pair will do. Numbers can have 6 decimal places.
 
-## What's proved, checked and tested
+## What's proved and what's tested
 
-**Proved,** for every plant that has been read:
-- Each computed temperature is exactly the stream's start, less (hot) or plus (cold) the heat
+The proofs begin with the streams and entries that were read from your file. They end with numbers
+and with positions in pixels, before those are written as SVG.
+
+**Proved,** for every plant:
+- **The plant.** It's accepted just when each exchanger is listed on exactly one hot and one cold
+  stream, with the same heat. It keeps every name, side, start, heat per degree, heat and order that
+  was listed.
+- **Temperatures.** Each is exactly the stream's start, less (hot) or plus (cold) the heat
   transferred so far divided by its heat per degree.
-- An exchanger is marked for a flag just when the exact gap at one of its ends is below the minimum.
-  So one whose temperatures cross is always marked.
-- In the columns that are chosen, each hot stream meets its exchangers in the stated order from left
-  to right, and each cold stream from right to left.
-
-**Checked on every run:** each exchanger is on exactly one hot and one cold stream with the same
-heat, and the links chosen to bend resolve every conflict.
+- **Gaps.** An exchanger's gap is exactly the smaller of those at its two ends. It's marked for a
+  flag just when that's below the minimum, and as crossed just when it's below zero. So a crossed one
+  is always flagged.
+- **Rounding.** A temperature or a gap is rounded to the nearest, to at least two places, and never
+  across a limit that it's given. That a gap is given the minimum and zero is only tested.
+- **Columns.** Finding them always ends and never panics, given enough memory. Each hot stream meets
+  its exchangers in the stated order from left to right, and each cold stream from right to left.
+  With the bends that are chosen, no end could be in an earlier column.
+- **Bends.** If the orders can be kept with no bend, no link bends. No bent link could be
+  straightened without bending one that's straight.
+- **Positions.** The ends' positions keep the same orders, and each temperature has a place between
+  the right two exchangers. A link's ends are in line just when it isn't bent. No two links run along
+  each other, and none passes through another's end. Hot streams are above cold ones, each group in
+  the order listed, with the bends in between.
 
 **Only tested:**
-- Reading the file, and the gaps and rounded numbers that are shown.
-- That a link bends only if it can't be straightened, that plants of up to 8 exchangers get the
-  fewest bends possible, and that every end is packed as far left as it can go. A large, tangled
-  plant may get more bends than the fewest.
-- The picture itself. Tests read the SVG back, and check the order, temperatures and flags in it, and
-  that no label is covered, going by estimated text widths.
+- Reading the file and the options, the wording of messages, and saving the diagram.
+- That plants of up to 8 exchangers get the fewest bends possible. A large, tangled plant may get
+  more than the fewest, and the time that it takes has no proved limit.
+- Writing the SVG, with each name, number and flag at its proved position. Tests draw plants with
+  varied names and numbers, read the picture back, and compare it with an exact model.
+- That no label is covered or off the page, going by estimated text widths. The estimates for ASCII
+  are tested against a real font with Arial's widths. Other scripts and fonts may come out wider.
+- That the rest of the program doesn't panic. Its indexes and sums are checked as it runs.
