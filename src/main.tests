@@ -80,6 +80,14 @@ test "neither the plant nor an earlier diagram is lost by a mistake" with scenar
   })
 }
 
+test "a plant that's piped in isn't replaced by its diagram" with scenarios {
+  with_tool(() => {
+    expect run_command("- -o plant.txt", input: samples.orange_juice_text)
+      == refused(2, "--out would overwrite the plant")
+    expect read_file("plant.txt") == samples.orange_juice_text
+  })
+}
+
 test "whatever fails, the saved diagram is the old one or the new one" with scenarios {
   with_tool(() => {
     write_file("grid.svg", "earlier")
