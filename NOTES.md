@@ -33,4 +33,5 @@
 - A control character that SVG can't hold is drawn as "�".
 - A plant needs at least one stream, but a stream needs no exchangers.
 - `#` starts a comment only at the start of a line, so "Pump #2" is a name.
-- `--out` replaces its file whole or not at all, and refuses the file that's named as the plant.
+- `--out` replaces its file whole or not at all, and refuses the plant's own file. It also refuses
+  an exact copy, since that's the only way to know the file of a plant that's piped in.

@@ -26,22 +26,30 @@ table Trouble | exit_code: u8 {
 
 data Failure { trouble: Trouble, message: Text }
 
-fn read_plant(file: cli.FileOrDash) -> PlantFile {
-  bytes = io.reader_or_stdin(file.path()).read_all() catch e {
+fn read_source(file: cli.FileOrDash) -> List<u8> {
+  io.reader_or_stdin(file.path()).read_all() catch e {
     fail Failure { trouble: :bad_command, message: "{e}" }
   }
+}
 
-  text = bytes.utf8() else fail Failure { trouble: :bad_plant, message: "the plant isn't in UTF-8" }
+fn parse_plant(source: [u8]) -> PlantFile {
+  text = source.utf8()
+    else fail Failure { trouble: :bad_plant, message: "the plant isn't in UTF-8" }
   plant_file.parse(text) catch Mistake { line, message } {
     fail Failure { trouble: :bad_plant, message: "line {line}: {message}" }
   }
 }
 
-fn write_diagram(options: Options, picture: Str) {
+// A pipe doesn't say which file it came from, so the plant is also known by its contents.
+fn is_the_plant(out: Path, file: cli.FileOrDash, source: [u8]) -> Bool {
+  if file.path() is some(input) and io.is_same_file(input, out) { return true }
+  stat = io.stat(out) else return false
+  stat.kind is :file and stat.size == source.size and io.read(out) == source
+}
+
+fn write_diagram(options: Options, source: [u8], picture: Str) {
   {
-    if options.file.path() is some(input)
-        and options.out is some(out)
-        and io.is_same_file(input, out.path()) {
+    if options.out is some(out) and is_the_plant(out.path(), options.file, source) {
       fail Failure { trouble: :bad_command, message: "--out would overwrite the plant" }
     }
 
@@ -63,14 +71,15 @@ fn warn_of_flags(file: PlantFile, balance: Balance) {
 }
 
 fn run(options: Options) {
-  file = read_plant(options.file)
+  source = read_source(options.file)
+  file = parse_plant(source)
   minimum_gap = options.minimum_gap else file.minimum_gap else fail Failure {
     trouble: :bad_plant,
     message: "the plant has no minimum-gap line, so add one or pass --minimum-gap",
   }
 
   balance = thermal.balance(file.plant, minimum_gap)
-  write_diagram(options, diagram.draw(file, balance))
+  write_diagram(options, source, diagram.draw(file, balance))
   warn_of_flags(file, balance)
 }
 
