@@ -68,6 +68,12 @@ test "a number that's out of range is refused" {
     == "2: {word} isn't a number of up to 12 digits before the point and 6 after it"
 }
 
+test "a heat that's pasted with a space between its thousands is refused" {
+  lines = "start 50\nper-degree 20\nexchanger E1 1\u{202f}300\n"
+  expect refusal("hot A\n{lines}cold B\n{lines}")
+    == "4: write the heat with no space between its digits, and a plain space before it"
+}
+
 test "every name, number and order is read as it was written" (drawn: Sketch) {
   written = drawn.description()
   file = parse(written.text())
