@@ -74,6 +74,35 @@ test "a heat that's pasted with a space between its thousands is refused" {
     == "4: write the heat with no space between its digits, and a plain space before it"
 }
 
+// The marks that spreadsheets and typesetters put between groups of digits.
+const group_marks: List<Text> = [",", "'", "’", "_", "\u{a0}", "\u{2007}", "\u{2009}", "\u{202f}"]
+
+test "a number with grouped digits is never read as another number" (whole: u32, decimals: u8) {
+  mark = group_marks[each(0..group_marks.size)]
+  thousands = (Int(whole) + 1000).with_commas().replace(",", mark)
+  grouped = each(thousands, "{thousands}.{decimals}", "{whole}.125{mark}{decimals}")
+  template = """
+    minimum-gap <gap>
+    hot A
+    start <start>
+    per-degree <per-degree>
+    exchanger Heater 2 <heat>
+    cold B
+    start 1
+    per-degree 1
+    exchanger Heater 2 <heat>
+    """
+  slots = ["<gap>", "<start>", "<per-degree>", "<heat>"]
+  var text = template.replace(slots[each(0..4)], grouped)
+  for slot in slots { text = text.replace(slot, "1") }
+
+  meant = parse(text.replace(mark, ""))
+  file = parse(text) catch _ { return }
+  expect file.minimum_gap == meant.minimum_gap
+  expect file.plant.streams == meant.plant.streams
+  expect file.plant.exchangers == meant.plant.exchangers
+}
+
 test "every name, number and order is read as it was written" (drawn: Sketch) {
   written = drawn.description()
   file = parse(written.text())
