@@ -28,6 +28,7 @@
   across the minimum or zero.
 - Heat per degree has to be above 0. An exchanger's heat and the minimum gap may be 0, but not less.
 - A number with more than 6 decimal places, or beyond about 9.2 trillion, is refused, never rounded.
+- A number with grouped digits is refused, whether by commas or by no-break or thin spaces.
 - Names may contain spaces, and a run of spaces counts as one. Case matters in an exchanger's name.
   Two streams may have the same name.
 - A control character that SVG can't hold is drawn as "�".

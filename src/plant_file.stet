@@ -25,7 +25,7 @@ data Reader {
 }
 
 // A line that isn't blank or a comment. `values` are the words after the first.
-data Line { number: Int, keyword: Str, values: [Str] }
+data Line { number: Int, text: Str, keyword: Str, values: [Str] }
 
 fn Line.mistake(self, message: Str) -> Mistake { Mistake { line: @number, message } }
 
@@ -44,9 +44,23 @@ fn Line.only_number(self) -> Number {
   @read_number(word)
 }
 
+// The no-break and thin spaces that go between groups of digits.
+const digit_spaces: List<Text> = ["\u{a0}", "\u{2007}", "\u{2009}", "\u{202f}"]
+
+// Whether the last two words are really one number, such as a spreadsheet's 1 300.
+fn Line.ends_in_grouped_digits(self) -> Bool {
+  [.., before, last] = @values else return false
+  Number.read(before) is not none
+    and digit_spaces.any(space => unicode.trim(@text).ends_with("{before}{space}{last}"))
+}
+
 fn Line.entry(self) -> Entry {
   if @values.size < 2 {
     fail @mistake("expected an exchanger's name, and then its heat")
+  }
+
+  if @ends_in_grouped_digits() {
+    fail @mistake("write the heat with no space between its digits, and a plain space before it")
   }
 
   last = @values.size - 1
@@ -113,7 +127,7 @@ pub fn parse(text: Str) -> PlantFile {
   for index, line in text.lines() {
     words = unicode.words(line)
     if words.is_empty() or words[0].starts_with("#") { continue }
-    reader.read_line(Line { number: index + 1, keyword: words[0], values: words[1..] })
+    reader.read_line(Line { number: index + 1, text: line, keyword: words[0], values: words[1..] })
   }
 
   if reader.streams.is_empty() { fail Mistake { line: 1, message: "no streams are listed" } }

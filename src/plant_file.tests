@@ -74,10 +74,16 @@ test "a heat that's pasted with a space between its thousands is refused" {
     == "4: write the heat with no space between its digits, and a plain space before it"
 }
 
+test "any other space parts a name from its heat" {
+  name = each("E1\u{a0}", "Heater 1 ", "Heater 1\t", "Heater\u{a0}1 ", "熱交換器\u{3000}1\u{3000}")
+  lines = "start 50\nper-degree 20\nexchanger {name}300\n"
+  expect parse("hot A\n{lines}cold B\n{lines}").plant.exchangers[0].heat == 300
+}
+
 // The marks that spreadsheets and typesetters put between groups of digits.
 const group_marks: List<Text> = [",", "'", "’", "_", "\u{a0}", "\u{2007}", "\u{2009}", "\u{202f}"]
 
-test "a number with grouped digits is never read as another number" (whole: u32, decimals: u8) {
+test "a number with grouped digits is refused, wherever it is" (whole: u32, decimals: u8) {
   mark = group_marks[each(0..group_marks.size)]
   thousands = (Int(whole) + 1000).with_commas().replace(",", mark)
   grouped = each(thousands, "{thousands}.{decimals}", "{whole}.125{mark}{decimals}")
@@ -92,15 +98,13 @@ test "a number with grouped digits is never read as another number" (whole: u32,
     per-degree 1
     exchanger Heater 2 <heat>
     """
-  slots = ["<gap>", "<start>", "<per-degree>", "<heat>"]
-  var text = template.replace(slots[each(0..4)], grouped)
-  for slot in slots { text = text.replace(slot, "1") }
+  slots = [("<gap>", 1), ("<start>", 3), ("<per-degree>", 4), ("<heat>", 5)]
+  (chosen, line) = slots[each(0..slots.size)]
+  var text = template.replace(chosen, grouped)
+  for (slot, _) in slots { text = text.replace(slot, "1") }
 
-  meant = parse(text.replace(mark, ""))
-  file = parse(text) catch _ { return }
-  expect file.minimum_gap == meant.minimum_gap
-  expect file.plant.streams == meant.plant.streams
-  expect file.plant.exchangers == meant.plant.exchangers
+  expect refusal(text).starts_with("{line}: ")
+  expect refusal(text.replace(mark, "")) == "accepted"
 }
 
 test "every name, number and order is read as it was written" (drawn: Sketch) {
