@@ -18,6 +18,11 @@ test "no ASCII text is wider in a real font than its estimate" {
   }
 }
 
+test "an emoji or a wide sign gets the room that it's drawn in" {
+  (content, measured) = each(("❄\u{fe0f}", 1248), ("1\u{fe0f}\u{20e3}", 1248), ("℃", 1124))
+  expect Font.name.width(content.repeat(1000)) >= measured * Font.name.size
+}
+
 test "a control character gets room for the sign that's drawn in its place" {
   label = Label { content: each("\u{1}", "\u{1b}", "\u{fffe}").repeat(8), font: :name }
   shown = picture.elements(label.at(0, 0).xml())[0].content
