@@ -69,6 +69,7 @@ and with positions in pixels, before those are written as SVG.
   more than the fewest, and the time that it takes has no proved limit.
 - Writing the SVG, with each name, number and flag at its proved position. Tests draw plants with
   varied names and numbers, read the picture back, and compare it with an exact model.
-- That no label is covered or off the page, going by estimated text widths. The estimates for ASCII
-  are tested against a real font with Arial's widths. Other scripts and fonts may come out wider.
+- That no label is covered or off the page, going by estimated text widths. The estimates are tested
+  against a real font with Arial's widths, and against DejaVu and Noto Color Emoji for the characters
+  that it lacks. Other fonts may come out wider.
 - That the rest of the program doesn't panic. Its indexes and sums are checked as it runs.

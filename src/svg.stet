@@ -21,13 +21,26 @@ fn char_width(char: Char) -> Int {
     'a'..='z' | '0'..='9' | '°' => 62
     '!'..='~' => 80
     // A control character shows as U+FFFD or a box.
-    '\u{0}'..='\u{1f}' | '\u{7f}'..='\u{9f}' => 105
-    else => match unicode.char_width(char) {
-      0 => 0  // An accent sits on the letter before it.
-      1 => 105
-      else => 125
-    }
+    '\u{0}'..='\u{1f}' | '\u{7f}'..='\u{9f}' | '\u{fffd}' => 105
+    // The usual Latin, Greek and Cyrillic letters.
+    '\u{a0}'..='\u{17f}' | '\u{370}'..='\u{3ff}' | '\u{410}'..='\u{45f}' => 105
+    // These widen the sign or the digit before them into an emoji.
+    '\u{fe0f}' | '\u{20e3}' => 65
+    _ if unicode.char_width(char) == 0 => 0  // An accent sits on the letter before it.
+    _ if may_be_very_wide(char) => 175
+    else => 125
   }
+}
+
+table may_be_very_wide(char: Char) -> Bool {
+  '\u{1c4}'..='\u{1f3}'     => true  // Digraphs
+  '\u{1400}'..='\u{169f}'   => true  // Canadian syllabics and Ogham
+  '\u{2031}' or '\u{20af}'  => true  // Per ten thousand, and the drachma
+  '\u{2150}'..='\u{2bff}'   => true  // Roman numerals, arrows, and mathematical and technical signs
+  '\u{a640}'..='\u{a7ff}'   => true  // Old Cyrillic and Latin letters
+  '\u{fb00}'..='\u{feff}'   => true  // Ligatures and Arabic forms
+  '\u{10000}'..='\u{1f0ff}' => true  // Old scripts, mathematical letters and dominoes
+  else                      => false
 }
 
 // The viewer picks the typeface, so this is a generous estimate, in pixels.
