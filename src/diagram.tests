@@ -72,6 +72,11 @@ test "the heading counts flags and bends" {
     .contains(">8 exchangers · 1 below the minimum gap of 8 °C<")
 }
 
+test "a unit that's written from right to left doesn't draw the count of bends into it" {
+  lines = "start 50\nper-degree 1\nexchanger E 1\nexchanger F 1\n"
+  expect not drawn("units °م kW\nhot A\n{lines}cold B\n{lines}").contains("°م · 1 link")
+}
+
 // The plant as it should read in its picture, and the picture.
 fn drawn_sketch(sketched: Sketch) -> (Description, Text) {
   (sketched.description().as_shown(), drawn(sketched.description().text()))
