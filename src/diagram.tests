@@ -215,6 +215,17 @@ test "each exchanger's own name, heat and gap are just below its cold end" (sket
   }
 }
 
+// A viewer would show such a number on the wrong side of a unit that runs from right to left.
+test "no label has a number after a unit" (sketched: Sketch) {
+  written = Description { ..sketched.description(), units: Units { temperature: "م", heat: "ك" } }
+  for label in picture.elements(drawn(written.text())) {
+    for unit in ["م", "ك"] {
+      after = label.content.cut_text(unit).1 else continue
+      expect not after.char_list().any(char => char.is_digit())
+    }
+  }
+}
+
 data Area { left: Int, top: Int, right: Int, bottom: Int }
 
 fn Area.around(a: (Int, Int), b: (Int, Int), reach: Int) -> Area {
