@@ -170,14 +170,14 @@ fn summary(file: PlantFile, balance: Balance, links: [Link]) -> Label {
   minimum = "{number_text(balance.minimum_gap)} {file.units.temperature}"
   flagged = balance.gaps.count(gap => gap.is_flagged)
   bent = links.count(link => link.is_bent())
-  var parts: List<Text> = [
-    links.size.with_noun("exchanger", "exchangers"),
-    "{if flagged == 0 { "none" } else { flagged.with_commas() }} below the minimum gap of {minimum}",
-  ]
+  var parts: List<Text> = [links.size.with_noun("exchanger", "exchangers")]
   if bent > 0 {
     parts.push("{bent.with_noun("link", "links")} bent where the orders conflict")
   }
 
+  // The unit comes last, since one that runs from right to left would pull in a number after it.
+  count = if flagged == 0 { "none" } else { flagged.with_commas() }
+  parts.push("{count} below the minimum gap of {minimum}")
   Label { content: parts.join(" · "), font: :note, tone: "muted" }
 }
 

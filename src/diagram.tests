@@ -66,7 +66,7 @@ test "an exchanger shows its heat and its gap, and a flag says why" {
 
 test "the heading counts flags and bends" {
   expect drawn_plant(samples.with_orders(["A B"], ["A B"])).contains(
-    ">2 exchangers · none below the minimum gap of 10 °C · 1 link bent where the orders conflict<"
+    ">2 exchangers · 1 link bent where the orders conflict · none below the minimum gap of 10 °C<"
   )
   expect drawn(samples.orange_juice_text)
     .contains(">8 exchangers · 1 below the minimum gap of 8 °C<")
@@ -183,7 +183,7 @@ test "each link joins its two ends, and is flagged by their temperatures" (sketc
 
   count = if flagged == 0 { "none" } else { "{flagged}" }
   minimum = "{model.exact(written.minimum_gap).text(places: 6)} {written.units.temperature}"
-  expect picture.with_class(image, "note")[0].content.split_text(" · ").get(1)
+  expect picture.with_class(image, "note")[0].content.split_text(" · ").last()
     == "{count} below the minimum gap of {minimum}"
 }
 

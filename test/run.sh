@@ -50,7 +50,8 @@ awk 'BEGIN {
   }
 }' > large.txt
 expect_exit 0 "$PROGRAM" large.txt
-expect_text out '2,000 exchangers · 2,000 below the minimum gap'
+expect_text out '>2,000 exchangers · '
+expect_text out ' · 2,000 below the minimum gap'
 [ "$(grep -c '<circle' out)" = 4000 ]
 
 expect_exit 2 "$PROGRAM" missing
