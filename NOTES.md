@@ -10,6 +10,14 @@
   temperatures cross, and the command succeeds.
 - **Are there heaters, coolers or split streams?** The spec has none. Steam or cooling water can be
   listed as one more stream.
+- **Should a name be set apart from its heat?** The heat is the line's last word, so `E1 1 300` is
+  300 for "E1 1", `E1 1300 # was 200` is 200, and `Heater 1` is 1 for "Heater". If both streams say
+  the same, it's drawn that way with no warning, and a flag can be missed. Quotes around a name with
+  spaces would rule that out, but plants would have to be rewritten.
+- **Are two spellings of an accent one name?** "é" as one character and as two look alike, but don't
+  pair up, so the plant is refused. They could be treated as the same.
+- **Do the bends have to be the fewest?** The spec doesn't ask for it. A tangled plant of 26
+  exchangers has been seen to get 11 where 10 would do. An exact search could be far slower.
 
 ## Rules that must always hold
 1. Every exchanger is on exactly one hot stream and one cold stream, and moves the same heat on both.

@@ -34,6 +34,8 @@ the diagram couldn't be written.
 - `start` is a stream's starting temperature, and `per-degree` is the heat that it carries per degree.
 - List a stream's exchangers in the order that it meets them, each with the heat that it transfers.
   Each has to be on exactly one hot and one cold stream, with the same heat on both.
+- The heat is the last word on its line, and all that's before it is the name. So write 1300 and not
+  1 300, and keep comments on lines of their own.
 - `--minimum-gap` overrides the `minimum-gap` line. One of them is needed.
 - The units are only labels, so any consistent pair will do. Numbers can have 6 decimal places.
 
@@ -52,7 +54,8 @@ and with positions in pixels, before those are written as SVG.
   flag just when that's below the minimum, and as crossed just when it's below zero. So a crossed one
   is always flagged.
 - **Rounding.** A temperature or a gap is rounded to the nearest, to at least two places, and never
-  across a limit that it's given. That a gap is given the minimum and zero is only tested.
+  across a limit that it's given. That a gap is given the minimum and zero is only tested, and so is
+  writing out the digits.
 - **Columns.** Finding them always ends and never panics, given enough memory. Each hot stream meets
   its exchangers in the stated order from left to right, and each cold stream from right to left.
   With the bends that are chosen, no end could be in an earlier column.
@@ -64,7 +67,7 @@ and with positions in pixels, before those are written as SVG.
   the order listed, with the bends in between.
 
 **Only tested:**
-- Reading the file and the options, the wording of messages, and saving the diagram.
+- Reading the file and the options, the messages and the list of flags, and saving the diagram.
 - That plants of up to 8 exchangers get the fewest bends possible. A large, tangled plant may get
   more than the fewest, and the time that it takes has no proved limit.
 - Writing the SVG, with each name, number and flag at its proved position. Tests draw plants with
