@@ -1,23 +1,7 @@
 # Notes
 
 ## Open questions
-- **What is a column?** In the usual grid, with hot streams above cold ones, every link crosses the
-  middle, so two links on one vertical line would hide each other. Here a column holds exchangers
-  that have no stream in common, and their links stand side by side in it.
-- **Which gap counts?** The streams run against each other, so an exchanger has two: hot inlet less
-  cold outlet, and hot outlet less cold inlet. The smaller one counts.
-- **Is a flag an error?** It's taken as a finding. The diagram is still drawn, even when the
-  temperatures cross, and the command succeeds.
-- **Are there heaters, coolers or split streams?** The spec has none. Steam or cooling water can be
-  listed as one more stream.
-- **Should a name be set apart from its heat?** The heat is the line's last word, so `E1 1 300` is
-  300 for "E1 1", `E1 1300 # was 200` is 200, and `Heater 1` is 1 for "Heater". If both streams say
-  the same, it's drawn that way with no warning, and a flag can be missed. Quotes around a name with
-  spaces would rule that out, but plants would have to be rewritten.
-- **Are two spellings of an accent one name?** "é" as one character and as two look alike, but don't
-  pair up, so the plant is refused. They could be treated as the same.
-- **Do the bends have to be the fewest?** The spec doesn't ask for it. A tangled plant of 26
-  exchangers has been seen to get 11 where 10 would do. An exact search could be far slower.
+None.
 
 ## Rules that must always hold
 1. Every exchanger is on exactly one hot stream and one cold stream, and moves the same heat on both.
@@ -28,18 +12,37 @@
    otherwise.
 5. A link is vertical unless my orders conflict, and is bent only if it couldn't be straightened.
 6. I can read the diagram: no label is covered, and no link hides another.
+7. Every stream with a target ends exactly on it, and the diagram and the report agree.
+8. The least heating is the largest shortfall at any temperature, and heating less its least equals
+   cooling less its least.
+9. If no exchanger is flagged, heating is never below its least.
 
 ## Other rules
 - Hot streams are drawn above cold ones, each group in the order listed.
-- A gap that equals the minimum isn't flagged. A negative one is labeled "crossed".
+- The links in one column stand side by side, so that none hides another.
+- A stream can't be split.
+- An exchanger has two gaps: hot inlet less cold outlet, and hot outlet less cold inlet. The smaller
+  one counts.
+- A gap that equals the minimum isn't flagged. A negative one is labeled "crossed", and is still
+  drawn.
 - Temperatures and gaps are shown to at most two places. A gap gets more if rounding would carry it
   across the minimum or zero.
+- Duties, totals and leasts are exact until shown. They're rounded like temperatures, with just
+  enough extra places that only 0 shows as 0.
+- A target may equal its stream's start. A second target, a hot stream's above its start, or a cold
+  stream's below its start, is a mistake at that target's line.
+- A stream is past its target however slightly, even if the two temperatures are shown the same.
+  Those warnings follow the flags, in the diagram's order.
+- If several temperatures have the largest shortfall, the pinch is the highest. There's none if
+  either least is exactly 0.
+- The report lists streams in the diagram's order, and exchangers as the hot streams list them.
 - Heat per degree has to be above 0. An exchanger's heat and the minimum gap may be 0, but not less.
 - A number with more than 6 decimal places, or beyond about 9.2 trillion, is refused, never rounded.
 - A number with grouped digits is refused, whether by commas or by no-break or thin spaces.
 - Names may contain spaces, and a run of spaces counts as one. Case matters in an exchanger's name.
   Two streams may have the same name.
-- A control character that SVG can't hold is drawn as "�".
+- A control character that SVG can't hold is drawn as "�". The report shows every control character
+  and direction mark that way, since a terminal would act on them.
 - A plant needs at least one stream, but a stream needs no exchangers.
 - `#` starts a comment only at the start of a line, so "Pump #2" is a name.
 - `--out` replaces its file whole or not at all, and refuses the plant's own file. It also refuses

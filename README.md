@@ -3,8 +3,9 @@
 Draws a plant's heat recovery network as a grid diagram, in SVG. Hot streams run right, cold streams
 run left, and each exchanger is a vertical link between one of each, with the temperatures in
 between. Exchangers with no stream in common can share a column. Where the streams' orders conflict,
-a link bends. An exchanger whose temperature gap is below your minimum is flagged in amber, and
-listed on standard error.
+a link bends. A tangled plant may get more bends than the fewest possible: one of 26 exchangers got
+11 where 10 would do. An exchanger whose temperature gap is below your minimum is flagged in amber,
+and listed on standard error.
 
     stet build    # writes the program to tmp/main
     tmp/main examples/orange-juice.txt --out grid.svg
@@ -36,6 +37,8 @@ the diagram couldn't be written.
   Each has to be on exactly one hot and one cold stream, with the same heat on both.
 - The heat is the last word on its line, and all that's before it is the name. So write 1300 and not
   1 300, and keep comments on lines of their own.
+- An exchanger's name has to be spelled with the same characters on both streams. "é" as one
+  character and as "e" with an accent look alike, but don't pair up, so that plant is refused.
 - `--minimum-gap` overrides the `minimum-gap` line. One of them is needed.
 - The units are only labels, so any consistent pair will do. Numbers can have 6 decimal places.
 
