@@ -9,14 +9,21 @@ pub table Side | opposite: Side {
   cold         | :hot
 }
 
+// A hot stream can't aim above its start, nor a cold one below.
+pub fn can_aim_for(side: Side, start: Number, target: Number?) -> Bool {
+  end = target else return true
+  if side is :hot { end <= start } else { end >= start }
+}
+
 // `exchangers` holds indexes into the plant's exchangers, in the order that the stream meets them.
 pub data Stream {
   name: Text,
   side: Side,
   start: Number,
+  target: Number? = none,
   per_degree: Positive,
   exchangers: List<Size> = [],
-}
+} where can_aim_for(side, start, target)
 
 // A place on a stream. The first exchanger that the stream meets is at position 0.
 pub data Stop { stream: Size, position: Size }
@@ -62,9 +69,10 @@ pub data Listing {
   name: Text,
   side: Side,
   start: Number,
+  target: Number? = none,
   per_degree: Positive,
   entries: List<Entry> = [],
-}
+} where can_aim_for(side, start, target)
 
 pub data Entry { name: Text, heat: NonNegative, line: Int }
 
@@ -82,6 +90,7 @@ spec fn matches(stream: Stream, exchangers: [Exchanger], listing: Listing) -> Bo
   stream.name == listing.name
     and stream.side == listing.side
     and stream.start == listing.start
+    and stream.target == listing.target
     and stream.per_degree == listing.per_degree
     and stream.exchangers.size == listing.entries.size
     and every position, entry in listing.entries {
@@ -231,8 +240,8 @@ pub fn Plant.join(listings: [Listing]) -> Plant {
     invariant streams.size == index
     invariant every done, stream in streams { matches(stream, exchangers, listings[done]) }
 
-    Listing { name, side, start, per_degree, entries } = listing
-    var stream = Stream { name, side, start, per_degree }
+    Listing { name, side, start, target, per_degree, entries } = listing
+    var stream = Stream { name, side, start, target, per_degree }
     for position, entry in entries {
       invariant stream.exchangers.size == position
       invariant every done, id in stream.exchangers { ids.get(entries[done].name) == id }

@@ -1,11 +1,14 @@
 // Reads the engineer's description of a plant. README.md shows the format.
 import unicode
-import ./plant { Entry, Listing, Mistake, NonNegative, Number, Plant, Positive, Side }
+import ./plant { Entry, Listing, Mistake, NonNegative, Number, Plant, Positive, Side, can_aim_for }
 
 // These only label the numbers. Nothing is converted.
 pub data Units { temperature: Text = "°C", heat: Text = "kW" }
 
 pub data PlantFile { title: Text?, units: Units, minimum_gap: NonNegative?, plant: Plant }
+
+// The line is kept because the start that a target is checked against may come after it.
+data Target { temperature: Number, line: Int }
 
 // A stream whose lines are still being read.
 data OpenStream {
@@ -13,6 +16,7 @@ data OpenStream {
   name: Text,
   side: Side,
   start: Number? = none,
+  target: Target? = none,
   per_degree: Positive? = none,
   entries: List<Entry> = [],
 }
@@ -99,6 +103,10 @@ fn Reader.read_line(edit self, line: Line) {
       set_once(edit @minimum_gap, gap, line)
     }
     "start" => set_once(edit @stream_of(line).start, line.only_number(), line)
+    "target" => {
+      target = Target { temperature: line.only_number(), line: line.number }
+      set_once(edit @stream_of(line).target, target, line)
+    }
     "per-degree" => {
       per_degree = Positive.of(line.only_number())
         else fail line.mistake("the heat per degree has to be above 0")
@@ -106,7 +114,7 @@ fn Reader.read_line(edit self, line: Line) {
     }
     "exchanger" => @stream_of(line).entries.push(line.entry())
     else => fail line.mistake(
-      "expected title, units, minimum-gap, hot, cold, start, per-degree or exchanger, "
+      "expected title, units, minimum-gap, hot, cold, start, target, per-degree or exchanger, "
         + "but found {line.keyword}"
     )
   }
@@ -119,7 +127,13 @@ fn OpenStream.lacks(self, keyword: Str) -> Mistake {
 fn OpenStream.finish(self) -> Listing {
   start = @start else fail @lacks("start")
   per_degree = @per_degree else fail @lacks("per-degree")
-  Listing { name: @name, side: @side, start, per_degree, entries: @entries }
+  if @target is some(Target { temperature, line }) and not can_aim_for(@side, start, temperature) {
+    direction = if @side is :hot { "above" } else { "below" }
+    fail Mistake { line, message: "a {@side.name} stream's target can't be {direction} its start" }
+  }
+
+  target = @target?.temperature
+  Listing { name: @name, side: @side, start, target, per_degree, entries: @entries }
 }
 
 pub fn parse(text: Str) -> PlantFile {

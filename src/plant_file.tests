@@ -53,6 +53,23 @@ test "a mistake is reported with its line" {
   expect refusal("hot A\nstart 1\nper-degree 1\nexchanger E 5") == "4: E isn't on any cold stream"
 }
 
+test "a target can be anywhere among its stream's lines, and can equal the start" {
+  var lines: List<Text> = ["start 20", "per-degree 3"]
+  lines.insert(each(0..=2), "target 20")
+  expect parse("{each(Side.all).name} A\n{lines.join("\n")}").plant.streams[0].target == 20
+}
+
+test "a second target, or one on the wrong side of the start, is a mistake at its own line" {
+  expect refusal("cold Juice\ntarget 90\nstart 20\nper-degree 3\ntarget 95")
+    == "5: target is given twice"
+  expect refusal("hot Juice\nstart 80\ntarget 80.000001\nper-degree 3")
+    == "3: a hot stream's target can't be above its start"
+  expect refusal("cold Juice\ntarget -0.000001\nper-degree 3\nstart 0")
+    == "2: a cold stream's target can't be below its start"
+  expect refusal("target 5") == "1: target has to follow a hot or cold line"
+  expect refusal("hot A\ntarget 5 C") == "2: expected one number after target"
+}
+
 test "case matters in an exchanger's name, and a run of spaces doesn't" {
   streams = "hot A\nstart 1\nper-degree 1\nexchanger Pump #2 0\ncold A\nstart 1\nper-degree 1\n"
   expect refusal(streams + "exchanger Pump \t #2 0") == "accepted"
@@ -117,6 +134,7 @@ test "every name, number and order is read as it was written" (drawn: Sketch) {
     stream = file.plant.streams[index]
     expect (stream.name, stream.side) == (listing.name, listing.side)
     expect (stream.start, stream.per_degree) == (listing.start, listing.per_degree)
+    expect stream.target == listing.target
     met = stream.exchangers.map(id => file.plant.exchangers[id])
     expect met.map(each => (each.name, each.heat))
       == listing.entries.map(each => (each.name, each.heat))

@@ -30,13 +30,24 @@ fn Amount.size(self) -> NonNegative {
   })
 }
 
-data StreamSketch { name: Name, start: Amount, is_below_zero: Bool, per_degree: Amount }
+data StreamSketch {
+  name: Name,
+  start: Amount,
+  is_below_zero: Bool,
+  target: Amount?,
+  per_degree: Amount,
+}
 
 fn StreamSketch.listing(self, side: Side) -> Listing {
+  first: Number = if @is_below_zero { -@start.size() } else { @start.size() }
+  second: Number = @target?.size() else first
+  (low, high) = (min(first, second), max(first, second))
+  (start, end) = if side is :hot { (high, low) } else { (low, high) }
   Listing {
     name: @name.text(),
     side,
-    start: if @is_below_zero { -@start.size() } else { @start.size() },
+    start,
+    target: @target.map(_ => end),
     per_degree: Positive.of(@per_degree.size()) else 0.000001,
   }
 }
@@ -96,8 +107,9 @@ pub fn Sketch.description(self) -> Description {
 pub fn Description.text(self) -> Text {
   var text = "title {@title}\nunits {@units.temperature} {@units.heat}\n"
   text.add("minimum-gap {@minimum_gap}\n")
-  for Listing { name, side, start, per_degree, entries } in @listings {
+  for Listing { name, side, start, target, per_degree, entries } in @listings {
     text.add("{side.name} {name}\nstart {start}\nper-degree {per_degree}\n")
+    if target is some(end) { text.add("target {end}\n") }
     for entry in entries { text.add("exchanger {entry.name} {entry.heat}\n") }
   }
 
