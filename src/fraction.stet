@@ -74,10 +74,26 @@ fn Fraction.rounded_beside(self, limits: [Number]) -> (Fraction, Size) {
   }
 }
 
-pub fn Fraction.text(self, limits: [Number] = []) -> Text {
-  (Fraction { top, .. }, places) = @rounded_beside(limits)
+// Rounds to two places, or to just enough more that only 0 comes out as 0.
+fn Fraction.rounded_visibly(self) -> (Fraction, Size) {
+  var places: Size = 2
+  loop {
+    decimal = @rounded(places)
+    if decimal.top.is_zero() == @top.is_zero() { return (decimal, places) }
+
+    places += 1
+  }
+}
+
+fn decimal_text(rounded: (Fraction, Size)) -> Text {
+  (Fraction { top, .. }, places) = rounded
   digits = top.abs().decimal().pad_start(places + 1, '0')
   point = digits.size - places
   sign = if top.negative { "-" } else { "" }
   "{sign}{digits[..point]}.{digits[point..]}".without_trailing_zeros()
 }
+
+pub fn Fraction.text(self, limits: [Number] = []) -> Text { decimal_text(@rounded_beside(limits)) }
+
+// For a duty, a total or a least.
+pub fn Fraction.heat_text(self) -> Text { decimal_text(@rounded_visibly()) }

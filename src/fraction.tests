@@ -16,6 +16,16 @@ test "rounding never crosses a limit" {
   expect ratio(-1, 3_000_000_000).text([10, 0]) == "-0.0000000003"
 }
 
+test "a heat gets just enough places that only 0 shows as 0" {
+  expect [
+    ratio(0, 7),
+    ratio(1201, 8),
+    ratio(5, 1000),
+    ratio(49, 10_000),
+    ratio(449, 1_000_000),
+  ].map(each => each.heat_text()) == ["0", "150.13", "0.01", "0.005", "0.0004"]
+}
+
 test "differences and comparisons agree with whole numbers" (a: i32, b: i32, divisor: u8) {
   bottom = Int(divisor) + 1
   expect ratio(a, bottom).is_below(ratio(Int(b) * 2, bottom * 2)) == (a < b)

@@ -6,6 +6,7 @@ import ./diagram
 import ./plant { Mistake, NonNegative }
 import ./plant_file { PlantFile }
 import ./thermal { Balance }
+import ./utility
 
 // Draws a plant's streams and heat exchangers as a grid diagram, in SVG.
 data Options {
@@ -70,6 +71,17 @@ fn warn_of_flags(file: PlantFile, balance: Balance) {
   }
 }
 
+fn warn_of_passed_targets(file: PlantFile) {
+  for index in file.plant.top_to_bottom() {
+    needed = utility.needed_by(file.plant, index) else continue
+    if not needed.is_past_target { continue }
+    stream = file.plant.streams[index]
+    message = "{stream.side.name} stream {stream.name} is past its target, "
+      + "and needs a {needed.kind.name} of {needed.duty_text(file.units.heat)}"
+    Log.line("heatgrid: {system.unquoted_line(message)}")
+  }
+}
+
 fn run(options: Options) {
   source = read_source(options.file)
   file = parse_plant(source)
@@ -81,6 +93,7 @@ fn run(options: Options) {
   balance = thermal.balance(file.plant, minimum_gap)
   write_diagram(options, source, diagram.draw(file, balance))
   warn_of_flags(file, balance)
+  warn_of_passed_targets(file)
 }
 
 fn main() -> u8 {

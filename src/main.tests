@@ -60,6 +60,35 @@ test "a gap that's a hair below the option's minimum reads that way everywhere" 
   })
 }
 
+test "streams that are past their targets are listed after the flags" with scenarios {
+  plant = """
+    minimum-gap 25
+    cold CIP water
+    start 20
+    target 60
+    per-degree 12
+    exchanger Preheater 600.004
+    hot Condensate
+    start 90
+    target 60
+    per-degree 20
+    exchanger Preheater 600.004
+    hot Short of its target
+    start 90
+    target 60
+    per-degree 1
+    """
+  with_tool(() => {
+    result = run_command("-", input: plant)
+    expect result.exit_code == 0
+    expect result.stderr.lines() == [
+      "heatgrid: Preheater has a gap of 20 °C, below the minimum of 25 °C",
+      "heatgrid: hot stream Condensate is past its target, and needs a heater of 0.004 kW",
+      "heatgrid: cold stream CIP water is past its target, and needs a cooler of 120 kW",
+    ]
+  })
+}
+
 test "--out saves what would have been printed" with scenarios {
   with_tool(() => {
     printed = run_command("plant.txt")

@@ -46,6 +46,10 @@ fn Ratio.less(self, other: Ratio) -> Ratio {
   }
 }
 
+fn Ratio.times(self, factor: Number) -> Ratio {
+  Ratio { top: @top.mul_int(factor.units), bottom: @bottom.mul_int(1_000_000) }
+}
+
 pub fn Ratio.is_under(self, other: Ratio) -> Bool { @less(other).top.negative }
 
 // Rounds by long division, a digit at a time.
@@ -82,6 +86,13 @@ pub fn Ratio.text_beside(self, limits: [Number]) -> Text {
   }
 }
 
+// The shortest rounding, to two places or more, that isn't a false 0.
+pub fn Ratio.heat_text(self) -> Text {
+  var places: Size = 2
+  while @text(places) == "0" and not @top.is_zero() { places += 1 }
+  @text(places)
+}
+
 // A stream's temperature after its first `count` exchangers.
 pub fn temperature(listing: Listing, count: Size) -> Ratio {
   var reached = exact(listing.start)
@@ -112,4 +123,26 @@ pub fn gap(listings: [Listing], name: Str) -> Ratio {
   (cold_in, cold_out) = inlet_and_outlet(listings, :cold, name)
   (first, second) = (hot_in.less(cold_out), hot_out.less(cold_in))
   if second.is_under(first) { second } else { first }
+}
+
+fn end_temperature(listing: Listing) -> Ratio {
+  listing.target.map(target => exact(target)) else temperature(listing, listing.entries.size)
+}
+
+// `label` is the duty as it's shown, and any remark.
+pub data Utility { kind: Text, duty: Ratio, label: Text }
+
+pub fn utility(listing: Listing, unit: Str) -> Utility? {
+  (reached, end) = (temperature(listing, listing.entries.size), end_temperature(listing))
+  (kind, difference, wrong_side) = if reached.is_under(end) {
+    ("heater", end.less(reached), Side.hot)
+  } else if end.is_under(reached) {
+    ("cooler", reached.less(end), Side.cold)
+  } else {
+    return none
+  }
+
+  duty = difference.times(listing.per_degree)
+  remark = if listing.side == wrong_side { ", past target" } else { "" }
+  Utility { kind, duty, label: "{duty.heat_text()} {unit}{remark}" }
 }

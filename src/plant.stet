@@ -40,6 +40,12 @@ pub fn Exchanger.stop(self, side: Side) -> Stop {
 pub type Plant { pub readonly streams: List<Stream>, pub readonly exchangers: List<Exchanger> }
   where has_both_ends(streams, exchangers), has_no_stray_end(streams, exchangers)
 
+// The streams' indexes in the diagram's order, which has the hot ones first.
+pub fn Plant.top_to_bottom(self) -> List<Size> {
+  indexes = List.filled_by(@streams.size, index => Size(index))
+  indexes.sorted_by(index => @streams[index].side is :cold)
+}
+
 // Each exchanger is listed where it says that it is, on a hot stream and on a cold one.
 fn has_both_ends(streams: [Stream], exchangers: [Exchanger]) -> Bool {
   every id in 0..exchangers.size {

@@ -46,6 +46,13 @@ fn temperatures_along(plant: Plant, index: Size) -> List<Fraction> {
   found
 }
 
+// The heat that a stream holds after its last exchanger, counted from 0 degrees, in trillionths.
+pub fn heat_after_exchangers(plant: Plant, index: Size) -> Integer {
+  require index < plant.streams.size
+
+  temperatures_along(plant, index)[plant.streams[index].exchangers.size].top
+}
+
 // Says that hot - cold < limit, with both sides multiplied by the denominators.
 spec fn is_closer(hot: Fraction, cold: Fraction, limit: Number) -> Bool {
   (hot.top.value() * cold.bottom.value() - cold.top.value() * hot.bottom.value()) * 1_000_000

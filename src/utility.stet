@@ -1,0 +1,37 @@
+// The heaters and coolers that bring streams to their targets. Engineers call them utilities.
+import big { Integer }
+import ./fraction { Fraction }
+import ./plant { Number, Plant, Stream }
+import ./thermal
+
+pub type Kind = heater | cooler
+
+// `duty` is in trillionths, which is what the product of two Numbers counts in.
+pub data Utility { kind: Kind, duty: Integer, is_past_target: Bool }
+
+pub fn from_trillionths(heat: Integer) -> Fraction {
+  Fraction(heat, Integer.from_int(1_000_000_000_000))
+}
+
+// The heat that a stream holds at a temperature, counted from 0 degrees, in trillionths.
+pub fn heat_at(stream: Stream, temperature: Number) -> Integer {
+  Integer.from_int(temperature.units).mul_int(stream.per_degree.units)
+}
+
+// What a stream needs after its last exchanger, if anything.
+pub fn needed_by(plant: Plant, index: Size) -> Utility? {
+  require index < plant.streams.size
+
+  stream = plant.streams[index]
+  missing = heat_at(stream, try stream.target).sub(thermal.heat_after_exchangers(plant, index))
+  if missing.is_zero() { return none }
+
+  kind: Kind = if missing.negative { :cooler } else { :heater }
+  Utility { kind, duty: missing.abs(), is_past_target: (kind is :heater) == (stream.side is :hot) }
+}
+
+pub fn Utility.duty_text(self, unit: Str) -> Text { "{from_trillionths(@duty).heat_text()} {unit}" }
+
+pub fn Utility.remark(self) -> Str {
+  if @is_past_target { ", past target" } else { "" }
+}
