@@ -18,6 +18,8 @@ pub fn Fraction.of(number: Number) -> Fraction {
   Fraction(Integer.from_int(number.units), Integer.from_int(units_in_one))
 }
 
+pub fn Fraction.whole(number: Integer) -> Fraction { Fraction(number, Integer.from_int(1)) }
+
 pub fn Fraction.minus(self, other: Fraction) -> Fraction {
   Fraction(@top.mul(other.bottom).sub(other.top.mul(@bottom)), @bottom.mul(other.bottom))
 }

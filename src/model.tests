@@ -46,6 +46,8 @@ fn Ratio.less(self, other: Ratio) -> Ratio {
   }
 }
 
+fn Ratio.plus(self, other: Ratio) -> Ratio { @less(exact(0).less(other)) }
+
 fn Ratio.times(self, factor: Number) -> Ratio {
   Ratio { top: @top.mul_int(factor.units), bottom: @bottom.mul_int(1_000_000) }
 }
@@ -145,4 +147,44 @@ pub fn utility(listing: Listing, unit: Str) -> Utility? {
   duty = difference.times(listing.per_degree)
   remark = if listing.side == wrong_side { ", past target" } else { "" }
   Utility { kind, duty, label: "{duty.heat_text()} {unit}{remark}" }
+}
+
+// The heat that one side's streams give or take above a temperature, or in all.
+fn heat_above(listings: [Listing], side: Side, floor: Ratio?) -> Ratio {
+  var total = exact(0)
+  for listing in listings.filter(each => each.side == side) {
+    (start, end) = (exact(listing.start), end_temperature(listing))
+    (low, high) = if start.is_under(end) { (start, end) } else { (end, start) }
+    from = if floor is some(level) and low.is_under(level) { level } else { low }
+    if from.is_under(high) {
+      total = total.plus(high.less(from).times(listing.per_degree))
+    }
+  }
+
+  total
+}
+
+pub data Least { heating: Ratio, cooling: Ratio, pinch: (Ratio, Ratio)? }
+
+// Adds up the whole shortfall afresh at each stream's start and end, and a gap above each.
+pub fn least(listings: [Listing], minimum_gap: Number) -> Least {
+  apart = exact(minimum_gap)
+  ends = listings.flat_map(listing => [exact(listing.start), end_temperature(listing)])
+  var heating = exact(0), highest = exact(0)
+  for level in ends + ends.map(end => end.plus(apart)) {
+    shortfall =
+      heat_above(listings, :cold, level.less(apart)).less(heat_above(listings, :hot, level))
+    if heating.is_under(shortfall)
+        or (not shortfall.is_under(heating) and highest.is_under(level)) {
+      heating = shortfall
+      highest = level
+    }
+  }
+
+  cooling = heating.plus(heat_above(listings, :hot, none)).less(heat_above(listings, :cold, none))
+  if heating.top.is_zero() or cooling.top.is_zero() {
+    return Least { heating, cooling, pinch: none }
+  }
+
+  Least { heating, cooling, pinch: (highest, highest.less(apart)) }
 }

@@ -103,6 +103,34 @@ pub fn Sketch.description(self) -> Description {
   }
 }
 
+// A plant with only a few small numbers, so that temperatures tie and streams land on their
+// targets.
+pub data Huddle { minimum_gap: u8, streams: [(u8, u8?, u8); 5], exchangers: List<(u8, Pick)> }
+
+pub fn Huddle.description(self) -> Description {
+  name = Name { first: :letter, more: [] }
+  streams = @streams.map(((start, target, per_degree)) => StreamSketch {
+    name,
+    start: :whole(start % 12),
+    is_below_zero: false,
+    target: target.map(it => Amount.whole(it % 12)),
+    per_degree: :whole(per_degree % 3 + 1),
+  })
+
+  sketched = Sketch {
+    title: name,
+    units: none,
+    minimum_gap: :whole(@minimum_gap % 3),
+    hot: streams[0],
+    cold: streams[1],
+    more_streams: [(:cold, streams[2]), (:hot, streams[3]), (:cold, streams[4])],
+    exchangers: @exchangers.first_items(4)
+      .map(((heat, pick)) => ExchangerSketch { name, heat: :whole(heat % 5), pick }),
+  }
+
+  sketched.description()
+}
+
 // The plant's file.
 pub fn Description.text(self) -> Text {
   var text = "title {@title}\nunits {@units.temperature} {@units.heat}\n"
