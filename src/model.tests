@@ -1,6 +1,7 @@
 // Slow, plain models of the columns and the temperatures, which share no code with the real ones.
 import big { Integer }
 import ./plant { Listing, Number, Plant, Side }
+import ./plant_file { Units }
 
 // Starts every end in column 0, and pushes ends to the right until all the orders hold and all the
 // straight links are level. If that goes on for longer than any layout could need, there's none.
@@ -187,4 +188,29 @@ pub fn least(listings: [Listing], minimum_gap: Number) -> Least {
   }
 
   Least { heating, cooling, pinch: (highest, highest.less(apart)) }
+}
+
+// The report's last four lines.
+pub fn totals(listings: [Listing], minimum_gap: Number, units: Units) -> List<Text> {
+  var recovered = exact(0), heating = exact(0), cooling = exact(0)
+  for listing in listings {
+    for entry in listing.entries {
+      if listing.side is :cold { recovered = recovered.plus(exact(entry.heat)) }
+    }
+
+    Utility { kind, duty, .. } = utility(listing, units.heat) else continue
+    if kind == "heater" { heating = heating.plus(duty) } else { cooling = cooling.plus(duty) }
+  }
+
+  best = least(listings, minimum_gap)
+  Units { temperature: degrees, heat } = units
+  [
+    "recovered: {recovered.heat_text()} {heat}",
+    "heating: {heating.heat_text()} {heat}, least {best.heating.heat_text()} {heat}",
+    "cooling: {cooling.heat_text()} {heat}, least {best.cooling.heat_text()} {heat}",
+    match best.pinch {
+      some((hot, cold)) => "pinch: hot {hot.text()} {degrees}, cold {cold.text()} {degrees}"
+      none => "pinch: none"
+    },
+  ]
 }
