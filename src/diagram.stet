@@ -102,12 +102,11 @@ fn tone_of(gap: Gap) -> Str {
 fn exchanger_labels(file: PlantFile, balance: Balance, id: Size) -> List<Label> {
   exchanger = file.plant.exchangers[id]
   gap = balance.gaps[id]
-  remark = if gap.is_crossed() { ", crossed" } else if gap.is_flagged { ", too low" } else { "" }
   [
     Label { content: exchanger.name, font: :name, tone: tone_of(gap) },
     Label { content: "{number_text(exchanger.heat)} {file.units.heat}", font: :note },
     Label {
-      content: "gap {gap.text(balance.minimum_gap)} {file.units.temperature}{remark}",
+      content: "gap {gap.text(balance.minimum_gap)} {file.units.temperature}{gap.remark()}",
       font: :note,
       tone: if gap.is_flagged { "flagged" } else { "muted" },
     },

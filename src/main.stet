@@ -1,17 +1,19 @@
-// heatgrid FILE [--out FILE] [--minimum-gap DEGREES]
+// heatgrid FILE [--report] [--out FILE] [--minimum-gap DEGREES]
 import cli
 import io
 import system
 import ./diagram
 import ./plant { Mistake, NonNegative }
 import ./plant_file { PlantFile }
+import ./report
 import ./thermal { Balance }
 import ./utility
 
 // Draws a plant's streams and heat exchangers as a grid diagram, in SVG.
 data Options {
   file: cli.FileOrDash,       // the plant, or - for standard input
-  out: cli.File?,             // save the diagram here, in place of printing it
+  report: Bool,               // give the numbers as text, in place of the diagram
+  out: cli.File?,             // save the diagram or the report here, in place of printing it
   minimum_gap: NonNegative?,  // flag any smaller gap. This overrides the plant's minimum-gap line
 }
 
@@ -48,15 +50,16 @@ fn is_the_plant(out: Path, file: cli.FileOrDash, source: [u8]) -> Bool {
   stat.kind is :file and stat.size == source.size and io.read(out) == source
 }
 
-fn write_diagram(options: Options, source: [u8], picture: Str) {
+fn write_output(options: Options, source: [u8], output: Str) {
   {
     if options.out is some(out) and is_the_plant(out.path(), options.file, source) {
       fail Failure { trouble: :bad_command, message: "--out would overwrite the plant" }
     }
 
-    io.save_or_print(options.out?.path(), add => add(picture))
+    io.save_or_print(options.out?.path(), add => add(output))
   } catch io.Error(e) {
-    fail Failure { trouble: :lost_output, message: "couldn't write the diagram: {e}" }
+    name = if options.report { "report" } else { "diagram" }
+    fail Failure { trouble: :lost_output, message: "couldn't write the {name}: {e}" }
   }
 }
 
@@ -91,7 +94,8 @@ fn run(options: Options) {
   }
 
   balance = thermal.balance(file.plant, minimum_gap)
-  write_diagram(options, source, diagram.draw(file, balance))
+  output = if options.report { report.write(file, balance) } else { diagram.draw(file, balance) }
+  write_output(options, source, output)
   warn_of_flags(file, balance)
   warn_of_passed_targets(file)
 }

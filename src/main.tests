@@ -98,6 +98,21 @@ test "--out saves what would have been printed" with scenarios {
   })
 }
 
+test "--report has the diagram's --out, warnings and exit codes" with scenarios {
+  with_tool(() => {
+    printed = run_command("plant.txt --report")
+    expect printed.exit_code == 0 and printed.stderr == run_command("plant.txt").stderr
+    expect printed.stdout.starts_with("hot Pasteurized juice: 95 to 4 °C\n")
+    expect run_command("plant.txt --report -o out.txt") == CommandResult { stderr: printed.stderr }
+    expect read_file("out.txt") == printed.stdout
+    expect run_command("plant.txt --report -o missing/out.txt").exit_code == 3
+    expect run_command("plant.txt --report -o plant.txt")
+      == refused(2, "--out would overwrite the plant")
+    expect run_command("- --report", input: "cold A\ntarget 9\nstart 2\nper-degree 3\ntarget 9")
+      == refused(1, "line 5: target is given twice")
+  })
+}
+
 test "neither the plant nor an earlier diagram is lost by a mistake" with scenarios {
   with_tool(() => {
     expect run_command("plant.txt -o ./plant.txt") == refused(2, "--out would overwrite the plant")

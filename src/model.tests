@@ -214,3 +214,33 @@ pub fn totals(listings: [Listing], minimum_gap: Number, units: Units) -> List<Te
     },
   ]
 }
+
+pub fn report(listings: [Listing], minimum_gap: Number, units: Units) -> List<Text> {
+  Units { temperature: degrees, heat } = units
+  hot = listings.filter(listing => listing.side is :hot)
+  var lines = (hot + listings.filter(listing => listing.side is :cold)).map(listing => {
+    span = "{exact(listing.start).text()} to {end_temperature(listing).text()} {degrees}"
+    bought = utility(listing, heat).map(it => ", {it.kind} {it.label}") else ""
+    "{listing.side.name} {listing.name}: {span}{bought}"
+  })
+
+  for entry in hot.flat_map(listing => listing.entries) {
+    var line = "exchanger {entry.name}: {exact(entry.heat).text(places: 6)} {heat}"
+    for side in Side.all {
+      (inlet, outlet) = inlet_and_outlet(listings, side, entry.name)
+      line.add(", {side.name} {inlet.text()} to {outlet.text()} {degrees}")
+    }
+
+    smallest = gap(listings, entry.name)
+    line.add(", gap {smallest.text_beside([minimum_gap, 0])} {degrees}")
+    if smallest.is_under(exact(0)) {
+      line.add(", crossed")
+    } else if smallest.is_under(exact(minimum_gap)) {
+      line.add(", too low")
+    }
+
+    lines.push(line)
+  }
+
+  lines + totals(listings, minimum_gap, units)
+}

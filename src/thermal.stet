@@ -109,6 +109,10 @@ pub fn Gap.is_crossed(self) -> Bool {
 
 pub fn Gap.text(self, minimum: NonNegative) -> Text { @smallest.text(limits: [minimum, 0]) }
 
+pub fn Gap.remark(self) -> Str {
+  if @is_crossed() { ", crossed" } else if @is_flagged { ", too low" } else { "" }
+}
+
 fn gap_across(
   exchanger: Exchanger,
   hot: [Fraction],
