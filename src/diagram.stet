@@ -1,11 +1,15 @@
 // Draws the grid diagram.
 import markup
 import ./columns { Link, keeps_order }
-import ./layout { Layout, Room, Route, are_in_columns, draws_in_order, end_radius, take_turns }
-import ./plant { Plant, Stream, number_text }
+import ./fraction { Fraction }
+import ./layout {
+  Layout, Room, Route, are_in_columns, draws_in_order, end_radius, padding, take_turns,
+}
+import ./plant { Plant, Side, Stream, number_text }
 import ./plant_file { PlantFile, Units }
-import ./svg { Label }
+import ./svg { Anchor, Label }
 import ./thermal { Balance, Gap }
+import ./utility
 
 const margin = 28
 const heading_height = 84
@@ -157,6 +161,69 @@ fn exchanger_group(file: PlantFile, grid: Layout, id: Size, gap: Gap, labels: [L
     """
 }
 
+// The texts of a heater or a cooler. `tone` is the color of its circle.
+data UtilityLabels { side: Side, tone: Text, letter: Label, duty: Label, target: Label }
+
+fn utility_labels(file: PlantFile, index: Size) -> UtilityLabels? {
+  stream = file.plant.streams[index]
+  needed = try utility.needed_by(file.plant, index)
+  (letter, color) = if needed.kind is :heater { ("H", "hot") } else { ("C", "cold") }
+  UtilityLabels {
+    side: stream.side,
+    tone: if needed.is_past_target { "flagged" } else { color },
+    letter: Label {
+      content: letter,
+      font: :name,
+      tone: if needed.is_past_target { "plain" } else { color },
+    },
+    duty: Label {
+      content: "{needed.duty_text(file.units.heat)}{needed.remark()}",
+      font: :note,
+      tone: if needed.is_past_target { "flagged" } else { "plain" },
+    },
+    target: Label {
+      content: "{Fraction.of(try stream.target).text()} {file.units.temperature}",
+      font: :temperature,
+      tone: stream.side.name,
+    },
+  }
+}
+
+// The room that one side's heaters and coolers need, beyond the gutter that its streams leave by.
+fn tail_width(utilities: [UtilityLabels?], side: Side) -> Int {
+  widths = utilities.filter_map(each => each).filter(each => each.side == side).map(each => {
+    max(2 * end_radius + padding + each.target.width(), each.duty.width()) + padding
+  })
+
+  widths.max() else 0
+}
+
+// A stream's heater or cooler is just beyond its last temperature's gutter.
+fn utility_x(stream: Stream, grid: Layout) -> Int {
+  match stream.side {
+    :hot => grid.gutters[grid.gutters.size - 1].right + end_radius
+    :cold => grid.gutters[0].left - end_radius
+  }
+}
+
+// The duty and the target both reach away from the exchangers.
+fn utility_group(labels: UtilityLabels, x: Int, y: Int) -> Html {
+  (away, anchor): (Int, Anchor) = if labels.side is :hot { (1, :start) } else { (-1, :end) }
+  target_x = x + away * (end_radius + padding + labels.target.width() / 2)
+  texts = [
+    labels.letter.at(x, y + 5, :middle),
+    labels.duty.at(x - away * end_radius, y + end_radius + line_height, anchor),
+    labels.target.at(target_x, y - 10, :middle),
+  ]
+
+  """
+    <g class="utility">
+    <circle class="end {labels.tone}" cx="{x}" cy="{y}" r="{end_radius}"/>
+    {texts}</g>
+
+    """
+}
+
 fn column_bands(grid: Layout) -> List<Html> {
   height = grid.bottom - heading_height
   grid.columns.map(column => """
@@ -188,25 +255,31 @@ pub fn draw(file: PlantFile, balance: Balance) -> Text {
   links = columns.arrange(file.plant)
   subtitle = summary(file, balance, links)
   link_labels = List.filled_by(links.size, id => exchanger_labels(file, balance, id))
+  utilities = List.filled_by(streams.size, index => utility_labels(file, index))
+  left = margin + widest(labels.flat_map(each => [each.name, each.per_degree])) + 12
   room = Room {
-    left: margin + widest(labels.flat_map(each => [each.name, each.per_degree])) + 12,
+    left: left + tail_width(utilities, :cold),
     top: heading_height,
     temperature_width: widest(labels.flat_map(each => each.temperatures)),
     label_widths: link_labels.map(lines => widest(lines)),
   }
 
   grid = Layout(file.plant, links, room)
-  right = grid.gutters[grid.gutters.size - 1].right
+  right = grid.gutters[grid.gutters.size - 1].right + tail_width(utilities, :hot)
 
   var elements: List<Html> = [title.at(margin, 44), subtitle.at(margin, 66)]
   elements.append(column_bands(grid))
   for index, stream in streams {
     y = grid.stream_ys[index]
-    elements.push(labels[index].name.at(room.left - 12, y - 2, :end))
-    elements.push(labels[index].per_degree.at(room.left - 12, y + 14, :end))
-    elements.push(stream_line(stream, room.left, right, y))
+    elements.push(labels[index].name.at(left - 12, y - 2, :end))
+    elements.push(labels[index].per_degree.at(left - 12, y + 14, :end))
+    elements.push(stream_line(stream, left, right, y))
     for (count, x) in temperature_spots(file.plant, index, links, grid) {
       elements.push(labels[index].temperatures[count].at(x, y - 10, :middle))
+    }
+
+    if utilities[index] is some(needed) {
+      elements.push(utility_group(needed, utility_x(stream, grid), y))
     }
   }
 

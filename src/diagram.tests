@@ -1,5 +1,5 @@
 import ./model
-import ./picture { Element }
+import ./picture { Element, Utility }
 import ./plant { Listing, Plant }
 import ./samples
 import ./sketch { Description, Sketch }
@@ -121,6 +121,7 @@ test "following a stream's line meets its exchangers in order, with temperatures
 ) {
   (written, image) = drawn_sketch(sketched)
   shown = picture.exchangers(image)
+  utilities = picture.utilities(image)
   temperatures = picture.with_class(image, "temperature")
   for (listing, line) in stream_lines(image, written) {
     y = line.int("y1")
@@ -129,6 +130,10 @@ test "following a stream's line meets its exchangers in order, with temperatures
       for end in [exchanger.hot, exchanger.cold] {
         if end.int("cy") == y { met.push((end.int("cx"), exchanger.name)) }
       }
+    }
+
+    for each in utilities {
+      if each.circle.int("cy") == y { met.push((each.circle.int("cx"), each.letter.content)) }
     }
 
     for label in temperatures {
@@ -150,6 +155,12 @@ test "following a stream's line meets its exchangers in order, with temperatures
 
     // A stream with no exchangers leaves as it came.
     if listing.entries.is_empty() and not shown.is_empty() { expected.push(temperature[0]) }
+    if model.utility(listing, written.units.heat) is some(needed) {
+      target = model.exact(listing.target else panic("only a target calls for one"))
+      expected.push(if needed.kind == "heater" { "H" } else { "C" })
+      expected.push("{target.text()} {written.units.temperature}")
+    }
+
     expect met.map(each => each.1) == expected
   }
 }
@@ -215,6 +226,38 @@ test "each exchanger's own name, heat and gap are just below its cold end" (sket
   }
 }
 
+test "a heater or a cooler shows its duty, between its stream's last temperature and its target" {
+  image = drawn(
+    "hot Juice\nstart 95\ntarget 4\nper-degree 19\nexchanger E1 950\n"
+      + "cold Feed\nstart 12\ntarget 95\nper-degree 19\nexchanger E1 950"
+  )
+
+  expect temperature_rows(image) == ["95 °C, 45 °C, 4 °C", "95 °C, 62 °C, 12 °C"]
+  expect picture.utilities(image).map(each => "{each.letter.content} {each.duty.content}")
+    == ["C 779 kW", "H 627 kW"]
+}
+
+test "each duty is just below its circle, and both are amber only past the target" (
+  sketched: Sketch,
+) {
+  (written, image) = drawn_sketch(sketched)
+  var shown = picture.utilities(image)
+  for (listing, line) in stream_lines(image, written) {
+    needed = model.utility(listing, written.units.heat) else continue
+    at = shown.find_where(each => each.circle.int("cy") == line.int("y1")) else panic("it's drawn")
+    Utility { circle, letter, duty, .. } = shown.remove(at)
+    expect duty.content == needed.label
+    expect (duty.int("x") - circle.int("cx")).abs() == circle.int("r")
+    expect 0 < duty.int("y") - circle.int("cy") < 30
+    expect letter.int("x") == circle.int("cx") and 0 < letter.int("y") - circle.int("cy") < 10
+    for part in [circle, duty] {
+      expect part.has_class("flagged") == needed.label.ends_with(", past target")
+    }
+  }
+
+  expect shown.is_empty()
+}
+
 // A viewer would show such a number on the wrong side of a unit that runs from right to left.
 test "no label has a number after a unit" (sketched: Sketch) {
   written = Description { ..sketched.description(), units: Units { temperature: "م", heat: "ك" } }
@@ -272,9 +315,21 @@ fn ink_areas(element: Element) -> List<Area> {
 }
 
 test "every label is on the page, and nothing covers it" (sketched: Sketch) {
-  all = picture.elements(drawn_sketch(sketched).1)
+  image = drawn_sketch(sketched).1
+  all = picture.elements(image)
   var taken = all.flat_map(element => ink_areas(element))
-  for label in all.filter(element => element.tag == "text") {
+
+  // A letter is inside its circle, which hides the stream's line, and which nothing else touches.
+  utilities = picture.utilities(image)
+  for Utility { circle, letter, .. } in utilities {
+    (inner, outer) = (text_area(letter), ink_areas(circle)[0])
+    expect outer.left < inner.left and inner.right < outer.right
+    expect outer.top < inner.top and inner.bottom < outer.bottom
+    expect taken.count(other => other.overlaps(outer)) == 2
+  }
+
+  letters = utilities.map(each => each.letter)
+  for label in all.filter(element => element.tag == "text" and not letters.has(element)) {
     area = text_area(label)
     expect 0 < area.left and area.right < all[0].int("width")
     expect 0 < area.top and area.bottom < all[0].int("height")

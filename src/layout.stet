@@ -10,7 +10,7 @@ import ./plant { Plant, Side }
 pub const end_radius = 10
 const lane_width = 34
 const track_spacing = 14
-const padding = 14
+pub const padding = 14
 
 // The room above and below a stream's line. Exchangers are labeled below their cold ends.
 const above_stream = 32

@@ -59,6 +59,17 @@ pub fn exchangers(svg: Str) -> List<Exchanger> {
   })
 }
 
+// A heater's or a cooler's group of elements.
+pub data Utility { circle: Element, letter: Element, duty: Element, target: Element }
+
+pub fn utilities(svg: Str) -> List<Utility> {
+  svg.split_text(`<g class="utility">`).list()[1..].map(group => {
+    [circle, letter, duty, target] =
+      elements(group.cut_text("</g>").0) else panic("it has a circle and three labels, and no link")
+    Utility { circle, letter, duty, target }
+  })
+}
+
 // The points that a path visits, counting the control points of its curves.
 pub fn Element.points(self) -> List<(Int, Int)> {
   var points = List<(Int, Int)>(), x = 0, y = 0, command = "M", has_x = false
