@@ -9,10 +9,12 @@ import ./plant { Plant, Side, Stream, number_text }
 import ./plant_file { PlantFile, Units }
 import ./svg { Anchor, Label }
 import ./thermal { Balance, Gap }
+import ./totals { Totals }
 import ./utility
 
 const margin = 28
 const heading_height = 84
+const note_spacing = 18
 const arrow_length = 14
 const line_height = 15
 const corner_radius = 6
@@ -224,10 +226,10 @@ fn utility_group(labels: UtilityLabels, x: Int, y: Int) -> Html {
     """
 }
 
-fn column_bands(grid: Layout) -> List<Html> {
-  height = grid.bottom - heading_height
+fn column_bands(grid: Layout, top: Int) -> List<Html> {
+  height = grid.bottom - top
   grid.columns.map(column => """
-    <rect class="column" x="{column.left}" y="{heading_height}" width="{column.right - column.left}" height="{height}" rx="8"/>
+    <rect class="column" x="{column.left}" y="{top}" width="{column.right - column.left}" height="{height}" rx="8"/>
 
     """)
 }
@@ -247,19 +249,27 @@ fn summary(file: PlantFile, balance: Balance, links: [Link]) -> Label {
   Label { content: parts.join(" · "), font: :note, tone: "muted" }
 }
 
+// The report's last four lines, if any stream has a target.
+fn total_labels(file: PlantFile, balance: Balance) -> List<Label> {
+  if file.plant.streams.all(stream => stream.target is none) { return [] }
+
+  lines = Totals(file.plant, balance.minimum_gap).lines(file.units)
+  lines.map(content => Label { content, font: :note })
+}
+
 pub fn draw(file: PlantFile, balance: Balance) -> Text {
   streams = file.plant.streams
   title = Label { content: file.title else "Heat recovery grid", font: :title }
   labels = List.filled_by(streams.size, index => stream_labels(file, balance, index))
 
   links = columns.arrange(file.plant)
-  subtitle = summary(file, balance, links)
+  notes: List<Label> = [summary(file, balance, links)] + total_labels(file, balance)
   link_labels = List.filled_by(links.size, id => exchanger_labels(file, balance, id))
   utilities = List.filled_by(streams.size, index => utility_labels(file, index))
   left = margin + widest(labels.flat_map(each => [each.name, each.per_degree])) + 12
   room = Room {
     left: left + tail_width(utilities, :cold),
-    top: heading_height,
+    top: heading_height + (notes.size - 1) * note_spacing,
     temperature_width: widest(labels.flat_map(each => each.temperatures)),
     label_widths: link_labels.map(lines => widest(lines)),
   }
@@ -267,8 +277,9 @@ pub fn draw(file: PlantFile, balance: Balance) -> Text {
   grid = Layout(file.plant, links, room)
   right = grid.gutters[grid.gutters.size - 1].right + tail_width(utilities, :hot)
 
-  var elements: List<Html> = [title.at(margin, 44), subtitle.at(margin, 66)]
-  elements.append(column_bands(grid))
+  var elements: List<Html> = [title.at(margin, 44)]
+  for line, note in notes { elements.push(note.at(margin, 66 + line * note_spacing)) }
+  elements.append(column_bands(grid, room.top))
   for index, stream in streams {
     y = grid.stream_ys[index]
     elements.push(labels[index].name.at(left - 12, y - 2, :end))
@@ -287,6 +298,6 @@ pub fn draw(file: PlantFile, balance: Balance) -> Text {
     elements.push(exchanger_group(file, grid, id, balance.gaps[id], lines))
   }
 
-  width = max(right, margin + widest([title, subtitle])) + margin
+  width = max(right, margin + widest([title] + notes)) + margin
   svg.document(title.content, width, grid.bottom + margin, elements)
 }

@@ -1,6 +1,7 @@
 import ./model
 import ./picture { Element, Utility }
 import ./plant { Listing, Plant }
+import ./report
 import ./samples
 import ./sketch { Description, Sketch }
 import ./svg { Font }
@@ -258,13 +259,69 @@ test "each duty is just below its circle, and both are amber only past the targe
   expect shown.is_empty()
 }
 
+// The lines between the title and the first stream.
+fn heading(image: Str) -> List<Text> {
+  top = picture.with_class(image, "stream").map(line => line.int("y1")).min() else 0
+  notes = picture.with_class(image, "note").filter(note => note.int("y") < top)
+  notes.sorted_by(note => note.int("y")).map(note => note.content)
+}
+
+test "the heading has the totals if any stream has a target, even one that it's on" {
+  streams = "hot A\nstart 50\nper-degree 2\nexchanger E 20\n"
+    + "cold B\nstart 10\nper-degree 4\nexchanger E 20\n"
+  counts = "1 exchanger · none below the minimum gap of 10 °C"
+  expect heading(drawn(streams)) == [counts]
+  expect heading(drawn("{streams}target 15")) == [
+    counts,
+    "recovered: 20 kW",
+    "heating: 0 kW, least 0 kW",
+    "cooling: 0 kW, least 0 kW",
+    "pinch: none",
+  ]
+}
+
+test "the diagram and the report agree" (sketched: Sketch) {
+  written = sketched.description().as_shown()
+  file = plant_file.parse(written.text())
+  balance = thermal.balance(file.plant, written.minimum_gap)
+  (image, text) = (draw(file, balance), report.write(file, balance))
+  reported = text.lines()
+  has_target = written.listings.any(listing => listing.target is not none)
+  expect heading(image)[1..].join("\n")
+    == reported.last_items(if has_target { 4 } else { 0 }).join("\n")
+
+  temperatures = picture.with_class(image, "temperature")
+  utilities = picture.utilities(image)
+  for at, (listing, line) in stream_lines(image, written) {
+    y = line.int("y1")
+    met = temperatures
+      .filter(label => 0 < y - label.int("y") < 20)
+      .sorted_by(label => (label.int("x") - line.int("x1")).abs())
+    start = met[0].content.trim_suffix(" {written.units.temperature}")
+    bought = utilities.first_where(each => each.circle.int("cy") == y).map(each => {
+      ", {if each.letter.content == "H" { "heater" } else { "cooler" }} {each.duty.content}"
+    })
+
+    span = "{start} to {met[met.size - 1].content}"
+    expect reported[at] == "{listing.side.name} {listing.name}: {span}{bought else ""}"
+  }
+}
+
 // A viewer would show such a number on the wrong side of a unit that runs from right to left.
+// The ticket words the totals, which do have one, but only after a word that ends that run.
 test "no label has a number after a unit" (sketched: Sketch) {
   written = Description { ..sketched.description(), units: Units { temperature: "م", heat: "ك" } }
-  for label in picture.elements(drawn(written.text())) {
+  image = drawn(written.text())
+  total_lines = heading(image)[1..]
+  for label in picture.elements(image) {
     for unit in ["م", "ك"] {
       after = label.content.cut_text(unit).1 else continue
-      expect not after.char_list().any(char => char.is_digit())
+      if total_lines.has(label.content)
+          and (after.starts_with(", least ") or after.starts_with(", cold ")) {
+        expect after.ends_with(unit) and after.count(unit) == 1
+      } else {
+        expect not after.char_list().any(char => char.is_digit())
+      }
     }
   }
 }
@@ -376,7 +433,7 @@ test "two links meet only where they cross, and never at an end" (sketched: Sket
 }
 
 test "the whole page is in view, and its backgrounds are painted first" {
-  all = picture.elements(drawn(samples.orange_juice_text))
+  all = picture.elements(drawn(each(samples.orange_juice_text, samples.targets_text)))
   expect all[0].text("viewBox") == "0 0 {all[0].int("width")} {all[0].int("height")}"
 
   last_background =
