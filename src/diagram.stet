@@ -201,8 +201,19 @@ fn tail_width(utilities: [UtilityLabels?], side: Side) -> Int {
 }
 
 // A stream's heater or cooler is just beyond its last temperature's gutter.
-fn utility_x(stream: Stream, grid: Layout) -> Int {
-  match stream.side {
+fn utility_x(side: Side, grid: Layout) -> Int {
+  proved require take_turns(grid.gutters, grid.columns, 0)
+
+  // Its whole circle is downstream of every column, and so of every exchanger.
+  claim every column in grid.columns {
+    if side is :hot {
+      column.right <= result - end_radius
+    } else {
+      result + end_radius <= column.left
+    }
+  }
+
+  match side {
     :hot => grid.gutters[grid.gutters.size - 1].right + end_radius
     :cold => grid.gutters[0].left - end_radius
   }
@@ -290,7 +301,7 @@ pub fn draw(file: PlantFile, balance: Balance) -> Text {
     }
 
     if utilities[index] is some(needed) {
-      elements.push(utility_group(needed, utility_x(stream, grid), y))
+      elements.push(utility_group(needed, utility_x(stream.side, grid), y))
     }
   }
 

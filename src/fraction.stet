@@ -76,10 +76,21 @@ fn Fraction.rounded_beside(self, limits: [Number]) -> (Fraction, Size) {
   }
 }
 
+// Says that a number isn't 0, but is less than half of this place from it.
+spec fn is_lost(exact: Fraction, places: Int) -> Bool {
+  0 < 2 * exact.top.value().abs() * big.power(10, places) < exact.bottom.value()
+}
+
 // Rounds to two places, or to just enough more that only 0 comes out as 0.
 fn Fraction.rounded_visibly(self) -> (Fraction, Size) {
+  claim result.1 >= 2 and is_nearest(result.0, result.1, self)
+  claim (result.0.top.value() == 0) == (@top.value() == 0)
+  claim every fewer in 2..result.1 { is_lost(self, fewer) }
+
   var places: Size = 2
   loop {
+    invariant every fewer in 2..places { is_lost(self, fewer) }
+
     decimal = @rounded(places)
     if decimal.top.is_zero() == @top.is_zero() { return (decimal, places) }
 

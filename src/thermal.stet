@@ -5,7 +5,7 @@ import ./plant { Exchanger, NonNegative, Number, Plant, Stream }
 
 // The heat that a stream has gained in its first `count` exchangers, in millionths. For a hot
 // stream that's negative.
-spec fn heat_gained(plant: Plant, stream: Stream, count: Int) -> Int {
+pub spec fn heat_gained(plant: Plant, stream: Stream, count: Int) -> Int {
   moved = stream.exchangers[..count].sum(id => plant.exchangers[id].heat.units)
   if stream.side is :hot { -moved } else { moved }
 }
@@ -46,9 +46,16 @@ fn temperatures_along(plant: Plant, index: Size) -> List<Fraction> {
   found
 }
 
-// The heat that a stream holds after its last exchanger, counted from 0 degrees, in trillionths.
+// The heat that a stream holds after `count` exchangers, counted from 0 degrees, in trillionths.
+pub spec fn held_after(plant: Plant, stream: Stream, count: Int) -> Int {
+  stream.start.units * stream.per_degree.units + heat_gained(plant, stream, count) * 1_000_000
+}
+
+// The heat that a stream holds after its last exchanger.
 pub fn heat_after_exchangers(plant: Plant, index: Size) -> Integer {
   require index < plant.streams.size
+  spec stream = plant.streams[index]
+  claim result.value() == held_after(plant, stream, stream.exchangers.size)
 
   temperatures_along(plant, index)[plant.streams[index].exchangers.size].top
 }
