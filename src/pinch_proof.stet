@@ -37,7 +37,7 @@ spec fn are_kinks(kinks: [Kink], plant: Plant, minimum_gap: NonNegative, count: 
 }
 
 // A hot stream ends no hotter than it starts, and a cold one no colder.
-proof fn runs_one_way(plant: Plant, index: Int) {
+pub proof fn runs_one_way(plant: Plant, index: Int) {
   require 0 <= index < plant.streams.size
 
   spec stream = plant.streams[index]

@@ -1,20 +1,46 @@
 // What a plant recovers and buys, beside the least that it could buy. Heat is in trillionths.
+part totals_proof
+
 import big { Integer }
 import ./fraction { Fraction, units_in_one }
-import ./pinch { Least }
-import ./plant { NonNegative, Plant }
+import ./pinch { Least, excess, held_at, net_need, share, shortfall_at }
+import ./plant { Exchanger, NonNegative, Plant, Side, Stop, Stream }
 import ./plant_file { Units }
-import ./utility { Kind, heat_text }
+import ./thermal { Balance, held_after }
+import ./utility { Kind, heat_text, held_at_end, lacking }
+
+// The duties of all the heaters, or of all the coolers.
+spec fn bought(plant: Plant, streams: [Stream], kind: Kind) -> Int {
+  streams.sum(stream => {
+    max(if kind is :heater { lacking(plant, stream) } else { -lacking(plant, stream) }, 0)
+  })
+}
+
+// Has the sign of `total` less `least`, and the same bottom as `least`.
+spec fn spare(total: Integer, least: Fraction) -> Int {
+  total.value() * least.bottom.value() - least.top.value()
+}
 
 fn total_recovered(plant: Plant) -> Integer {
+  claim result.value() == plant.exchangers.sum(exchanger => exchanger.heat.units) * 1_000_000
+
   var total = Integer.from_int(0)
-  for exchanger in plant.exchangers { total = total.add_int(exchanger.heat.units) }
+  for done, exchanger in plant.exchangers {
+    invariant total.value() == plant.exchangers[..done].sum(each => each.heat.units)
+
+    total = total.add_int(exchanger.heat.units)
+  }
+
   total.mul_int(units_in_one)
 }
 
 fn total_duty(plant: Plant, kind: Kind) -> Integer {
+  claim result.value() == bought(plant, plant.streams, kind)
+
   var total = Integer.from_int(0)
   for index in 0..plant.streams.size {
+    invariant total.value() == bought(plant, plant.streams[..index], kind)
+
     if utility.needed_by(plant, index) is some(needed) and needed.kind == kind {
       total = total.add(needed.duty)
     }
@@ -26,11 +52,36 @@ fn total_duty(plant: Plant, kind: Kind) -> Integer {
 pub data Totals { recovered: Integer, heating: Integer, cooling: Integer, least: Least }
 
 pub fn Totals.new(plant: Plant, minimum_gap: NonNegative) -> Totals {
+  claim result.recovered.value() == plant.exchangers.sum(each => each.heat.units) * 1_000_000
+  claim result.heating.value() == bought(plant, plant.streams, :heater)
+  claim result.cooling.value() == bought(plant, plant.streams, :cooler)
+  claim identical(result.least, pinch.least(plant, minimum_gap))
+
+  // Heating less its least equals cooling less its least.
+  claim spare(result.heating, result.least.heating) == spare(result.cooling, result.least.cooling)
+    and result.least.heating.bottom.value() == result.least.cooling.bottom.value()
+
+  // If no exchanger is flagged, heating is never below its least.
+  claim if thermal.balance(plant, minimum_gap) returns balance {
+    if every gap in balance.gaps { not gap.is_flagged } {
+      spare(result.heating, result.least.heating) >= 0
+    }
+  }
+
+  least = pinch.least(plant, minimum_gap)
+  proof heat_is_conserved(plant)
+  prove if thermal.balance(plant, minimum_gap) returns balance {
+    if every gap in balance.gaps { not gap.is_flagged } {
+      every exchanger in plant.exchangers { keeps_gap(plant, exchanger, minimum_gap) }
+    }
+  }
+
+  proof heaters_cover_the_least(plant, minimum_gap, least.heating)
   Totals {
     recovered: total_recovered(plant),
     heating: total_duty(plant, :heater),
     cooling: total_duty(plant, :cooler),
-    least: pinch.least(plant, minimum_gap),
+    least,
   }
 }
 
