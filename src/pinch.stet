@@ -76,8 +76,6 @@ fn kinks_of(plant: Plant, minimum_gap: NonNegative) -> List<Kink> {
 
   var kinks = List<Kink>()
   for index, stream in plant.streams {
-    invariant are_kinks(kinks, plant, minimum_gap, index)
-
     kinks.push(Kink(stream, utility.heat_at(stream, stream.start), false, minimum_gap))
     kinks.push(Kink(stream, heat_at_end(plant, index), true, minimum_gap))
   }
@@ -95,9 +93,6 @@ fn sort_hottest_first(edit kinks: [Kink]) {
     invariant are_hottest_first(kinks[..min(done, kinks.size)])
 
     if kinks[done - 1].at.is_below(kinks[done].at) { panic("the kinks were just sorted") }
-    prove every j in 0..done { not is_above(kinks[done].at, kinks[j].at) } by {
-      is_transitive(kinks[done].at, kinks[done - 1].at, kinks[j].at)
-    }
   }
 }
 

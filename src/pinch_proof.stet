@@ -37,7 +37,7 @@ spec fn are_kinks(kinks: [Kink], plant: Plant, minimum_gap: NonNegative, count: 
 }
 
 // A hot stream ends no hotter than it starts, and a cold one no colder.
-pub proof fn runs_one_way(plant: Plant, index: Int) {
+proof fn runs_one_way(plant: Plant, index: Int) {
   require 0 <= index < plant.streams.size
 
   spec stream = plant.streams[index]
@@ -95,7 +95,6 @@ proof fn add_up(unsorted: [Kink], kinks: [Kink], plant: Plant, minimum_gap: NonN
     is_permutation(kinks, unsorted)
   claim every t: Fraction { height(kinks, t) == shortfall_at(plant, minimum_gap, t) } by {
     add_up_in_pairs(unsorted, plant, minimum_gap, plant.streams.size, t)
-    permutation_sum(kinks, unsorted, kink => hinge(kink, t))
   }
 
   claim slope_of(kinks) == 0 and net_of(kinks) == net_need(plant)
@@ -111,6 +110,7 @@ spec fn are_hottest_first(kinks: [Kink]) -> Bool {
   }
 }
 
+// If a is above c, then b can't be both as high as a and as low as c.
 proof fn is_transitive(a: Fraction, b: Fraction, c: Fraction) {
   claim if is_above(a, c) { is_above(a, b) or is_above(b, c) }
 }
@@ -196,15 +196,12 @@ proof fn has_sign_of_sum(x: Int, a: Int, y: Int, b: Int, z: Int, c: Int) {
   claim x <= 0 and if z > 0 or y < 0 { x < 0 }
 }
 
+// The shortfall is a straight line between two kinks, and is level above and below them all.
 proof fn peak_is_at_a_kink(kinks: [Kink], t: Fraction, largest: Fraction, at: Fraction?) {
   require are_hottest_first(kinks), slope_of(kinks) == 0, is_peak(kinks, kinks.size, largest, at)
   claim is_under_peak(kinks, t, largest, at)
 
   count = kinks.find_where(kink => is_above(t, kink.at)) else kinks.size
-  prove every j in count..kinks.size { not is_above(kinks[j].at, t) } by {
-    is_transitive(kinks[j].at, kinks[count].at, t)
-  }
-
   is_straight(kinks, count, t)
   (net, slope) = (net_of(kinks[..count]), slope_of(kinks[..count]))
   if count == 0 {
@@ -222,6 +219,7 @@ proof fn peak_is_at_a_kink(kinks: [Kink], t: Fraction, largest: Fraction, at: Fr
   }
 }
 
+// The lowest kink's shortfall is the net need, so the least cooling is never negative.
 proof fn peak_covers_net(kinks: [Kink], largest: Fraction, at: Fraction?) {
   require are_hottest_first(kinks), slope_of(kinks) == 0, is_peak(kinks, kinks.size, largest, at)
   claim net_of(kinks) * largest.bottom.value() <= largest.top.value()

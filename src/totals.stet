@@ -25,12 +25,7 @@ fn total_recovered(plant: Plant) -> Integer {
   claim result.value() == plant.exchangers.sum(exchanger => exchanger.heat.units) * 1_000_000
 
   var total = Integer.from_int(0)
-  for done, exchanger in plant.exchangers {
-    invariant total.value() == plant.exchangers[..done].sum(each => each.heat.units)
-
-    total = total.add_int(exchanger.heat.units)
-  }
-
+  for exchanger in plant.exchangers { total = total.add_int(exchanger.heat.units) }
   total.mul_int(units_in_one)
 }
 

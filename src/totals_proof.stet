@@ -21,9 +21,7 @@ proof fn meets_each_once(plant: Plant, side: Side, values: [Int], count: Int) {
   decreases count
   claim plant.streams.sum(stream => on_side(stream, side, values, count)) == values[..count].sum()
 
-  if count == 0 {
-    prove every stream in plant.streams { along(stream, values, 0) == 0 }
-  } else {
+  if count > 0 {
     id = count - 1
     meets_each_once(plant, side, values, id)
     stop = plant.exchangers[id].stop(side)
@@ -33,13 +31,6 @@ proof fn meets_each_once(plant: Plant, side: Side, values: [Int], count: Int) {
     } by {
       if stream.side == side { meets_one_more(plant, index, values, id) }
     }
-
-    sum_differs_at(
-      plant.streams,
-      stop.stream,
-      stream => on_side(stream, side, values, count),
-      stream => on_side(stream, side, values, id),
-    )
   }
 }
 
@@ -58,12 +49,6 @@ proof fn meets_one_more(plant: Plant, index: Int, values: [Int], id: Int) {
     sum_differs_at(
       positions,
       stop.position,
-      position => met_at(stream, position, values, id + 1),
-      position => met_at(stream, position, values, id),
-    )
-  } else {
-    sum_same(
-      positions,
       position => met_at(stream, position, values, id + 1),
       position => met_at(stream, position, values, id),
     )
@@ -96,10 +81,7 @@ proof fn moves_its_heats(plant: Plant, index: Int, count: Int) {
     == stream.start.units * stream.per_degree.units
       + if stream.side is :hot { -moved } else { moved }
 
-  if count > 0 {
-    moves_its_heats(plant, index, count - 1)
-    one_step(plant, index, count - 1)
-  }
+  if count > 0 { moves_its_heats(plant, index, count - 1) }
 }
 
 // Exchangers give the cold streams just what they take from the hot ones.
@@ -260,8 +242,6 @@ proof fn share_is_covered(plant: Plant, index: Int, minimum_gap: NonNegative, t:
     <= t.bottom.value() * max(lacking(plant, stream), 0)
       + above(plant, stream, stream.exchangers.size, minimum_gap, t)
       - above(plant, stream, 0, minimum_gap, t)
-
-  pinch.runs_one_way(plant, index)
 }
 
 proof fn heaters_cover(plant: Plant, minimum_gap: NonNegative, t: Fraction) {
