@@ -175,8 +175,7 @@ proof fn stays_under(heat: Int, bottom: Int, low: Fraction, high: Fraction) {
   claim heat * high.bottom.value() < high.top.value() * bottom
 }
 
-// On the line net - slope * T, if T is at least as low as `end`, then it's under what `end` is
-// under.
+// If the line net - slope * T doesn't rise from `end` to T, then T is under what `end` is under.
 proof fn along_a_line(net: Int, slope: Int, t: Fraction, end: Fraction, largest: Fraction) {
   spec drop = slope * (t.top.value() * end.bottom.value() - end.top.value() * t.bottom.value())
   spec at_end = (net * end.bottom.value() - slope * end.top.value()) * largest.bottom.value()

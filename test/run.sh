@@ -54,6 +54,23 @@ expect_text out '>2,000 exchangers · '
 expect_text out ' · 2,000 below the minimum gap'
 [ "$(grep -c '<circle' out)" = 4000 ]
 
+# The same plant with targets. Each hot stream ends below its own, and so is past it.
+awk '{ print } /^hot/ { print "target 100" } /^cold/ { print "target 80" }' large.txt > targets.txt
+expect_exit 0 "$PROGRAM" targets.txt
+[ "$(grep -c '<circle' out)" = 4100 ]
+expect_text out '>heating: 14000 kW, least 31500 kW<'
+[ "$(grep -c 'past its target' err)" = 50 ]
+mv err drawn.err
+
+expect_exit 0 "$PROGRAM" targets.txt --report
+cmp drawn.err err
+[ "$(grep -c '' out)" = 2104 ]
+expect_text out 'hot H49: 150 to 100 °C, heater 50 kW, past target'
+expect_text out 'cold C49: 10 to 80 °C, heater 230 kW'
+expect_text out 'heating: 14000 kW, least 31500 kW'
+expect_text out 'cooling: 0 kW, least 17500 kW'
+expect_text out 'pinch: hot 210 °C, cold 10 °C'
+
 expect_exit 2 "$PROGRAM" missing
 expect_text err 'no such file or folder'
 
