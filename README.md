@@ -5,15 +5,17 @@ run left, and each exchanger is a vertical link between one of each, with the te
 between. Exchangers with no stream in common can share a column. Where the streams' orders conflict,
 a link bends. A tangled plant may get more bends than the fewest possible: one of 26 exchangers got
 11 where 10 would do. An exchanger whose temperature gap is below your minimum is flagged in amber,
-and listed on standard error.
+and listed on standard error. Give a stream a target, and the diagram also shows the heating and
+cooling that you still have to buy, and how little would do.
 
     stet build    # writes the program to tmp/main
     tmp/main examples/orange-juice.txt --out grid.svg
     tmp/main examples/conflict.txt --minimum-gap 5 > grid.svg
+    tmp/main examples/targets.txt --report
 
-Name the plant `-` to read it from standard input. The exit code is 0 if the diagram was drawn, with
-or without flags, 1 for a mistake in the plant, 2 for a wrong option or an unreadable file, and 3 if
-the diagram couldn't be written.
+Name the plant `-` to read it from standard input. The exit code is 0 if the diagram or the report
+was written, with or without warnings, 1 for a mistake in the plant, 2 for a wrong option or an
+unreadable file, and 3 if it couldn't be written.
 
 ## Describing a plant
 
@@ -24,15 +26,19 @@ the diagram couldn't be written.
 
     hot Pasteurized juice
       start 95
+      target 4
       per-degree 19
       exchanger Regenerator 950
 
     cold Fresh juice
       start 12
+      target 95
       per-degree 19
       exchanger Regenerator 950
 
 - `start` is a stream's starting temperature, and `per-degree` is the heat that it carries per degree.
+- `target` is optional, and is the temperature that the stream must end at. A hot stream's can't be
+  above its start, nor a cold one's below. Without one, a stream ends where its exchangers leave it.
 - List a stream's exchangers in the order that it meets them, each with the heat that it transfers.
   Each has to be on exactly one hot and one cold stream, with the same heat on both.
 - The heat is the last word on its line, and all that's before it is the name. So write 1300 and not
@@ -42,15 +48,39 @@ the diagram couldn't be written.
 - `--minimum-gap` overrides the `minimum-gap` line. One of them is needed.
 - The units are only labels, so any consistent pair will do. Numbers can have 6 decimal places.
 
+## Heaters, coolers and the least
+
+After its last exchanger, a stream that's below its target gets a heater, and one above it a cooler,
+drawn as a circle marked H or C. A hot stream that needs a heater, or a cold one that needs a cooler,
+is past its target. Its circle is amber, and standard error names it.
+
+At a temperature T, the shortfall is the heat that cold streams take above T less the minimum gap,
+less the heat that hot streams give above T. The least heating is the largest shortfall, or 0. The
+least cooling is that, plus all that hot streams give, less all that cold ones take. The pinch is the
+highest T with the largest shortfall, and there's none if either least is 0.
+
+`--report` gives text in place of the diagram. For the plant above, that's:
+
+    hot Pasteurized juice: 95 to 4 °C, cooler 779 kW
+    cold Fresh juice: 12 to 95 °C, heater 627 kW
+    exchanger Regenerator: 950 kW, hot 95 to 45 °C, cold 12 to 62 °C, gap 33 °C
+    recovered: 950 kW
+    heating: 627 kW, least 190 kW
+    cooling: 779 kW, least 342 kW
+    pinch: hot 95 °C, cold 85 °C
+
+If any stream has a target, the diagram's heading has those last four lines too. Each figure is exact
+until it's shown, so the rounded ones may not quite add up.
+
 ## What's proved and what's tested
 
 The proofs begin with the streams and entries that were read from your file. They end with numbers
-and with positions in pixels, before those are written as SVG.
+and with positions in pixels, before those are written as SVG or as a report.
 
 **Proved,** for every plant:
 - **The plant.** It's accepted just when each exchanger is listed on exactly one hot and one cold
-  stream, with the same heat. It keeps every name, side, start, heat per degree, heat and order that
-  was listed.
+  stream, with the same heat. It keeps every name, side, start, target, heat per degree, heat and
+  order that was listed.
 - **Temperatures.** Each is exactly the stream's start, less (hot) or plus (cold) the heat
   transferred so far divided by its heat per degree.
 - **Gaps.** An exchanger's gap is exactly the smaller of those at its two ends. It's marked for a
@@ -58,7 +88,18 @@ and with positions in pixels, before those are written as SVG.
   is always flagged.
 - **Rounding.** A temperature or a gap is rounded to the nearest, to at least two places, and never
   across a limit that it's given. That a gap is given the minimum and zero is only tested, and so is
-  writing out the digits.
+  writing out the digits. A duty, a total or a least is rounded to the nearest too, with just enough
+  places beyond two that only 0 comes out as 0.
+- **Heaters and coolers.** A stream gets one just when its exchangers leave it off its target, and
+  its duty brings the stream exactly there. It's marked as past its target just when it's a hot
+  stream's heater or a cold stream's cooler.
+- **The least.** No temperature has a shortfall above the least heating, and one has just that
+  shortfall unless it's 0. The least cooling and the pinch are as described above, and neither least
+  is negative. These rest on the streams' starts and ends being sorted, which is checked on every
+  call.
+- **Totals.** Recovered, heating and cooling are the exact sums of the exchangers, the heaters and
+  the coolers. Heating less its least equals cooling less its least. If no exchanger is flagged,
+  heating is never below its least.
 - **Columns.** Finding them always ends and never panics, given enough memory. Each hot stream meets
   its exchangers in the stated order from left to right, and each cold stream from right to left.
   With the bends that are chosen, no end could be in an earlier column.
@@ -67,10 +108,12 @@ and with positions in pixels, before those are written as SVG.
 - **Positions.** The ends' positions keep the same orders, and each temperature has a place between
   the right two exchangers. A link's ends are in line just when it isn't bent. No two links run along
   each other, and none passes through another's end. Hot streams are above cold ones, each group in
-  the order listed, with the bends in between.
+  the order listed, with the bends in between. A heater's or a cooler's circle is downstream of
+  every column.
 
 **Only tested:**
-- Reading the file and the options, the messages and the list of flags, and saving the diagram.
+- Reading the file and the options, the messages and the warnings, and saving what's written.
+- Writing the report, and that the diagram agrees with it. Tests compare both with an exact model.
 - That plants of up to 8 exchangers get the fewest bends possible. A large, tangled plant may get
   more than the fewest, and the time that it takes has no proved limit.
 - Writing the SVG, with each name, number and flag at its proved position. Tests draw plants with
