@@ -20,6 +20,8 @@ None.
 ## Other rules
 - Hot streams are drawn above cold ones, each group in the order listed.
 - The links in one column stand side by side, so that none hides another.
+- Heaters and coolers stand beyond all the columns: hot streams' on the right, and cold ones' on the
+  left.
 - A stream can't be split.
 - An exchanger has two gaps: hot inlet less cold outlet, and hot outlet less cold inlet. The smaller
   one counts.

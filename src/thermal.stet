@@ -5,7 +5,7 @@ import ./plant { Exchanger, NonNegative, Number, Plant, Stream }
 
 // The heat that a stream has gained in its first `count` exchangers, in millionths. For a hot
 // stream that's negative.
-pub spec fn heat_gained(plant: Plant, stream: Stream, count: Int) -> Int {
+spec fn heat_gained(plant: Plant, stream: Stream, count: Int) -> Int {
   moved = stream.exchangers[..count].sum(id => plant.exchangers[id].heat.units)
   if stream.side is :hot { -moved } else { moved }
 }
