@@ -1,15 +1,20 @@
 # Notes
 
 ## Open questions
-None.
+- **Which gap should the least go by, when an exchanger's own minimum is below the plant's?** Such an
+  exchanger can go unflagged and still bring heating below the least, against rule 9. With
+  `minimum-gap 10`, a regenerator that's allowed 5 °C can leave 95 kW of heating, where the least at
+  10 °C is 190 kW. For just those plants, the least and the pinch go by the lowest `gap-for` number.
+  So they can jump when a heat changes or a last flag is cleared. They could instead always go by
+  the lowest minimum, or always by the plant's if rule 9 is given up.
 
 ## Rules that must always hold
 1. Every exchanger is on exactly one hot stream and one cold stream, and moves the same heat on both.
 2. Each stream meets its exchangers in the order that I listed: hot ones from left to right, and
    cold ones from right to left.
 3. Every temperature follows from the stream's start, its heat per degree and the heat moved so far.
-4. An exchanger is flagged if its gap at either end is below my minimum, however slightly, and never
-   otherwise.
+4. An exchanger is flagged if its gap at either end is below the minimum that applies to it, however
+   slightly, and never otherwise. That's its own if it has a `gap-for` line, and else the plant's.
 5. A link is vertical unless my orders conflict, and is bent only if it couldn't be straightened.
 6. I can read the diagram: no label is covered, and no link hides another.
 7. Every stream with a target ends exactly on it, and the diagram and the report agree.
@@ -28,7 +33,13 @@ None.
 - A gap that equals the minimum isn't flagged. A negative one is labeled "crossed", and is still
   drawn.
 - Temperatures and gaps are shown to at most two places. A gap gets more if rounding would carry it
-  across the minimum or zero.
+  across zero or the minimum that applies to it.
+- An exchanger's own minimum is shown exactly, after its gap, even if it equals the plant's. Its
+  warning says "its own minimum".
+- The heading counts every flag. With any `gap-for` line, it gives the plant's minimum as "by
+  default".
+- A `gap-for` line is a mistake if it names no exchanger, if it's the second for its exchanger, even
+  with the same number, or if its number is missing or negative. The number may be 0.
 - Duties, totals and leasts are exact until shown. They're rounded like temperatures, with just
   enough extra places that only 0 shows as 0.
 - A target may equal its stream's start. A second target, a hot stream's above its start, or a cold
