@@ -28,7 +28,13 @@ pub data Stream {
 // A place on a stream. The first exchanger that the stream meets is at position 0.
 pub data Stop { stream: Size, position: Size }
 
-pub data Exchanger { name: Text, heat: NonNegative, hot: Stop, cold: Stop }
+pub data Exchanger {
+  name: Text,
+  heat: NonNegative,
+  hot: Stop,
+  cold: Stop,
+  own_minimum: NonNegative? = none,
+}
 
 pub fn Exchanger.stop(self, side: Side) -> Stop {
   match side {
@@ -82,6 +88,9 @@ pub data Listing {
 
 pub data Entry { name: Text, heat: NonNegative, line: Int }
 
+// One exchanger's minimum gap, in place of the plant's.
+pub data OwnMinimum { gap: NonNegative, line: Int }
+
 // A fault in what the engineer wrote.
 pub data Mistake { line: Int, message: Text }
 
@@ -133,6 +142,12 @@ spec fn has_partner(listings: [Listing], side: Side, entry: Entry) -> Bool {
 spec fn are_paired(listings: [Listing]) -> Bool {
   has_no_repeat(listings, :hot) and has_no_repeat(listings, :cold) and every listing in listings {
     every entry in listing.entries { has_partner(listings, listing.side, entry) }
+  }
+}
+
+spec fn is_listed(listings: [Listing], name: Str) -> Bool {
+  any listing in listings {
+    any entry in listing.entries { entry.name == name }
   }
 }
 
@@ -206,10 +221,17 @@ fn unmatched(entry: Entry, missing_side: Side) -> Mistake {
 pub fn number_text(number: Number) -> Text { number.text().without_trailing_zeros() }
 
 // Pairs each exchanger on a hot stream with the one of the same name on a cold stream.
-pub fn Plant.join(listings: [Listing]) -> Plant {
+// `own_minimums` are by the exchangers' names.
+pub fn Plant.join(listings: [Listing], own_minimums: Map<Text, OwnMinimum> = Map()) -> Plant {
   claim never panics
-  claim succeeds == are_paired(listings)
+  claim succeeds
+    == (are_paired(listings) and every name, _ in own_minimums { is_listed(listings, name) })
   claim if succeeds { is_as_listed(result, listings) }
+  claim if succeeds {
+    every exchanger in result.exchangers {
+      exchanger.own_minimum == own_minimums.get(exchanger.name)?.gap
+    }
+  }
 
   hot_stops = find_stops(listings, :hot)
   cold_stops = find_stops(listings, :cold)
@@ -224,6 +246,7 @@ pub fn Plant.join(listings: [Listing]) -> Plant {
         and cold_stops.get(exchanger.name) == exchanger.cold
         and entry_at(listings, exchanger.hot).heat == exchanger.heat
         and entry_at(listings, exchanger.cold).heat == exchanger.heat
+        and own_minimums.get(exchanger.name)?.gap == exchanger.own_minimum
     }
 
     on_hot = entry_at(listings, hot)
@@ -238,7 +261,8 @@ pub fn Plant.join(listings: [Listing]) -> Plant {
     }
 
     ids[name] = exchangers.size
-    exchangers.push(Exchanger { name, heat: on_hot.heat, hot, cold })
+    own_minimum = own_minimums.get(name)?.gap
+    exchangers.push(Exchanger { name, heat: on_hot.heat, hot, cold, own_minimum })
   }
 
   var streams = List<Stream>()
@@ -256,6 +280,12 @@ pub fn Plant.join(listings: [Listing]) -> Plant {
     }
 
     streams.push(stream)
+  }
+
+  for name, own in own_minimums {
+    if not ids.has(name) {
+      fail Mistake { line: own.line, message: "no exchanger is named {name}" }
+    }
   }
 
   Plant { streams, exchangers }

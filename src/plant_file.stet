@@ -1,6 +1,8 @@
 // Reads the engineer's description of a plant. README.md shows the format.
 import unicode
-import ./plant { Entry, Listing, Mistake, NonNegative, Number, Plant, Positive, Side, can_aim_for }
+import ./plant {
+  Entry, Listing, Mistake, NonNegative, Number, OwnMinimum, Plant, Positive, Side, can_aim_for,
+}
 
 // These only label the numbers. Nothing is converted.
 pub data Units { temperature: Text = "°C", heat: Text = "kW" }
@@ -25,6 +27,7 @@ data Reader {
   title: Text? = none,
   units: Units? = none,
   minimum_gap: NonNegative? = none,
+  own_minimums: Map<Text, OwnMinimum> = Map(),
   streams: List<OpenStream> = [],
 }
 
@@ -58,19 +61,27 @@ fn Line.ends_in_grouped_digits(self) -> Bool {
     and digit_spaces.any(space => unicode.trim(@text).ends_with("{before}{space}{last}"))
 }
 
-fn Line.entry(self) -> Entry {
+// Reads the last word as an exchanger's `quantity`, and the rest as its name.
+fn Line.name_and(self, quantity: Str) -> (Text, NonNegative) {
   if @values.size < 2 {
-    fail @mistake("expected an exchanger's name, and then its heat")
+    fail @mistake("expected an exchanger's name, and then its {quantity}")
   }
 
   if @ends_in_grouped_digits() {
-    fail @mistake("write the heat with no space between its digits, and a plain space before it")
+    fail @mistake(
+      "write the {quantity} with no space between its digits, and a plain space before it"
+    )
   }
 
   last = @values.size - 1
-  heat = NonNegative.of(@read_number(@values[last]))
-    else fail @mistake("an exchanger's heat can't be negative")
-  Entry { name: @values[..last].join(" "), heat, line: @number }
+  amount = NonNegative.of(@read_number(@values[last]))
+    else fail @mistake("an exchanger's {quantity} can't be negative")
+  (@values[..last].join(" "), amount)
+}
+
+fn Line.entry(self) -> Entry {
+  (name, heat) = @name_and("heat")
+  Entry { name, heat, line: @number }
 }
 
 fn set_once<T>(edit setting: T?, take value: T, line: Line) {
@@ -102,6 +113,14 @@ fn Reader.read_line(edit self, line: Line) {
       gap = NonNegative.of(line.only_number()) else fail line.mistake("the gap can't be negative")
       set_once(edit @minimum_gap, gap, line)
     }
+    "gap-for" => {
+      (name, gap) = line.name_and("minimum gap")
+      if @own_minimums.get(name) is some(earlier) {
+        fail line.mistake("{name} already has a minimum gap, at line {earlier.line}")
+      }
+
+      @own_minimums[name] = OwnMinimum { gap, line: line.number }
+    }
     "start" => set_once(edit @stream_of(line).start, line.only_number(), line)
     "target" => {
       target = Target { temperature: line.only_number(), line: line.number }
@@ -114,8 +133,8 @@ fn Reader.read_line(edit self, line: Line) {
     }
     "exchanger" => @stream_of(line).entries.push(line.entry())
     else => fail line.mistake(
-      "expected title, units, minimum-gap, hot, cold, start, target, per-degree or exchanger, "
-        + "but found {line.keyword}"
+      "expected title, units, minimum-gap, gap-for, hot, cold, start, target, per-degree or "
+        + "exchanger, but found {line.keyword}"
     )
   }
 }
@@ -150,6 +169,6 @@ pub fn parse(text: Str) -> PlantFile {
     title: reader.title,
     units: reader.units else Units {},
     minimum_gap: reader.minimum_gap,
-    plant: Plant.join(reader.streams.map(stream => stream.finish())),
+    plant: Plant.join(reader.streams.map(stream => stream.finish()), reader.own_minimums),
   }
 }

@@ -76,6 +76,50 @@ test "case matters in an exchanger's name, and a run of spaces doesn't" {
   expect refusal(streams + "exchanger pump #2 0") == "4: Pump #2 isn't on any cold stream"
 }
 
+// The lines of a plant whose exchangers' names end in numbers.
+const two_exchangers: List<Text> = [
+  "hot A",
+  "start 80",
+  "per-degree 2",
+  "exchanger E 1 20",
+  "exchanger E 2 100",
+  "cold B",
+  "start 10",
+  "per-degree 4",
+  "exchanger E 2 100",
+  "exchanger E 1 20",
+]
+
+test "a gap-for line can be anywhere, and doesn't end a stream's lines" {
+  gap: NonNegative = each(0, 20.125)
+  var lines = two_exchangers
+  lines.insert(each(0..=two_exchangers.size), "gap-for E \t 2 {gap}")
+  file = parse(lines.join("\n"))
+  expect file.plant.exchangers.map(each => (each.name, each.own_minimum))
+    == [("E 1", none), ("E 2", gap)]
+  expect file.plant.streams == parse(two_exchangers.join("\n")).plant.streams
+  expect file.minimum_gap is none
+}
+
+fn gap_refusal(lines: Str) -> Text { refusal("\n{lines}\n{two_exchangers.join("\n")}") }
+
+test "a gap-for line has to name an exchanger that no earlier one names" {
+  name = each("e 1", "E", "A")
+  expect gap_refusal("gap-for {name} 2") == "2: no exchanger is named {name}"
+  expect gap_refusal("gap-for E 1 30\ngap-for E 2 30") == "accepted"
+  expect gap_refusal("gap-for E 1 30\ngap-for E  1 {each(30, 5)}")
+    == "3: E 1 already has a minimum gap, at line 2"
+}
+
+test "a gap-for line's number is read like an exchanger's heat" {
+  expect gap_refusal(each("gap-for", "gap-for E", "gap-for 30"))
+    == "2: expected an exchanger's name, and then its minimum gap"
+  expect gap_refusal("gap-for Boiler economizer").starts_with("2: economizer isn't a number")
+  expect gap_refusal("gap-for E 1 -0.000001") == "2: an exchanger's minimum gap can't be negative"
+  expect gap_refusal("gap-for E 1\u{202f}300")
+    == "2: write the minimum gap with no space between its digits, and a plain space before it"
+}
+
 test "a number that's out of range is refused" {
   expect refusal("minimum-gap -1") == "1: the gap can't be negative"
   expect refusal("hot A\nper-degree 0") == "2: the heat per degree has to be above 0"
