@@ -112,7 +112,7 @@ fn exchanger_labels(file: PlantFile, balance: Balance, id: Size) -> List<Label> 
     Label { content: exchanger.name, font: :name, tone: tone_of(gap) },
     Label { content: "{number_text(exchanger.heat)} {file.units.heat}", font: :note },
     Label {
-      content: "gap {gap.text(balance.minimum_gap)} {file.units.temperature}{gap.remark()}",
+      content: gap.description(file.units.temperature),
       font: :note,
       tone: if gap.is_flagged { "flagged" } else { "muted" },
     },
@@ -256,7 +256,8 @@ fn summary(file: PlantFile, balance: Balance, links: [Link]) -> Label {
 
   // The unit comes last, since one that runs from right to left would pull in a number after it.
   count = if flagged == 0 { "none" } else { flagged.with_commas() }
-  parts.push("{count} below the minimum gap of {minimum}")
+  lead_in = if balance.gaps.any(gap => gap.has_own_minimum) { ", by default" } else { " of" }
+  parts.push("{count} below the minimum gap{lead_in} {minimum}")
   Label { content: parts.join(" · "), font: :note, tone: "muted" }
 }
 

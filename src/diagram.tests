@@ -176,8 +176,7 @@ test "each link joins its two ends, and is flagged by their temperatures" (sketc
     ends = [exchanger.hot, exchanger.cold].map(end => (end.int("cx"), end.int("cy")))
     expect points.first() == ends[0] and points.last() == ends[1]
 
-    gap = model.gap(written.listings, exchanger.name)
-    is_flagged = gap.is_under(model.exact(written.minimum_gap))
+    is_flagged = model.is_flagged(written, exchanger.name)
     for part in [
       exchanger.link,
       exchanger.hot,
@@ -196,7 +195,11 @@ test "each link joins its two ends, and is flagged by their temperatures" (sketc
   count = if flagged == 0 { "none" } else { "{flagged}" }
   minimum = "{model.exact(written.minimum_gap).text(places: 6)} {written.units.temperature}"
   expect picture.with_class(image, "note")[0].content.split_text(" · ").last()
-    == "{count} below the minimum gap of {minimum}"
+    == if written.own_minimums.is_empty() {
+      "{count} below the minimum gap of {minimum}"
+    } else {
+      "{count} below the minimum gap, by default {minimum}"
+    }
 }
 
 test "each exchanger's own name, heat and gap are just below its cold end" (sketched: Sketch) {
@@ -204,20 +207,10 @@ test "each exchanger's own name, heat and gap are just below its cold end" (sket
   entries = written.listings.flat_map(listing => listing.entries)
   for exchanger in picture.exchangers(image) {
     entry = entries.first_where(each => each.name == exchanger.name) else panic("it's listed")
-    gap = model.gap(written.listings, entry.name)
-    remark = if gap.is_under(model.exact(0)) {
-      ", crossed"
-    } else if gap.is_under(model.exact(written.minimum_gap)) {
-      ", too low"
-    } else {
-      ""
-    }
-
-    gap_text = gap.text_beside([written.minimum_gap, 0])
     expect exchanger.labels() == [
       entry.name,
       "{model.exact(entry.heat).text(places: 6)} {written.units.heat}",
-      "gap {gap_text} {written.units.temperature}{remark}",
+      model.gap_label(written, entry.name),
     ]
 
     for label in exchanger.texts {
@@ -308,7 +301,8 @@ test "the diagram and the report agree" (sketched: Sketch) {
 }
 
 // A viewer would show such a number on the wrong side of a unit that runs from right to left.
-// The ticket words the totals, which do have one, but only after a word that ends that run.
+// The tickets word the totals and an exchanger's own minimum, which do have one, but only after a
+// word that ends that run.
 test "no label has a number after a unit" (sketched: Sketch) {
   written = Description { ..sketched.description(), units: Units { temperature: "م", heat: "ك" } }
   image = drawn(written.text())
@@ -319,6 +313,8 @@ test "no label has a number after a unit" (sketched: Sketch) {
       if total_lines.has(label.content)
           and (after.starts_with(", least ") or after.starts_with(", cold ")) {
         expect after.ends_with(unit) and after.count(unit) == 1
+      } else if label.content.starts_with("gap ") and after.starts_with(", minimum ") {
+        expect after.cut_text(unit).1 is some("" | ", too low" | ", crossed")
       } else {
         expect not after.char_list().any(char => char.is_digit())
       }

@@ -14,7 +14,7 @@ data Options {
   file: cli.FileOrDash,       // the plant, or - for standard input
   report: Bool,               // give the numbers as text, in place of the diagram
   out: cli.File?,             // save the diagram or the report here, in place of printing it
-  minimum_gap: NonNegative?,  // flag any smaller gap. This overrides the plant's minimum-gap line
+  minimum_gap: NonNegative?,  // flag any smaller gap. This overrides minimum-gap, but not gap-for
 }
 
 Options is cli.Cli {
@@ -67,9 +67,9 @@ fn warn_of_flags(file: PlantFile, balance: Balance) {
   unit = file.units.temperature
   for id, gap in balance.gaps {
     if not gap.is_flagged { continue }
-    message =
-      "{file.plant.exchangers[id].name} has a gap of {gap.text(balance.minimum_gap)} {unit}, "
-        + "below the minimum of {plant.number_text(balance.minimum_gap)} {unit}"
+    whose = if gap.has_own_minimum { "its own" } else { "the" }
+    message = "{file.plant.exchangers[id].name} has a gap of {gap.text()} {unit}, "
+      + "below {whose} minimum of {plant.number_text(gap.minimum)} {unit}"
     Log.line("heatgrid: {system.unquoted_line(message)}")
   }
 }

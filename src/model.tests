@@ -2,6 +2,7 @@
 import big { Integer }
 import ./plant { Listing, Number, Plant, Side }
 import ./plant_file { Units }
+import ./sketch { Description }
 
 // Starts every end in column 0, and pushes ends to the right until all the orders hold and all the
 // straight links are level. If that goes on for longer than any layout could need, there's none.
@@ -128,6 +129,26 @@ pub fn gap(listings: [Listing], name: Str) -> Ratio {
   if second.is_under(first) { second } else { first }
 }
 
+pub fn is_flagged(written: Description, name: Str) -> Bool {
+  gap(written.listings, name).is_under(exact(written.minimum_of(name)))
+}
+
+pub fn gap_label(written: Description, name: Str) -> Text {
+  (smallest, degrees) = (gap(written.listings, name), written.units.temperature)
+  var label = "gap {smallest.text_beside([written.minimum_of(name), 0])} {degrees}"
+  if written.own_minimums.get(name) is some(own) {
+    label.add(", minimum {exact(own).text(places: 6)} {degrees}")
+  }
+
+  if smallest.is_under(exact(0)) {
+    label.add(", crossed")
+  } else if is_flagged(written, name) {
+    label.add(", too low")
+  }
+
+  label
+}
+
 fn end_temperature(listing: Listing) -> Ratio {
   listing.target.map(target => exact(target)) else temperature(listing, listing.entries.size)
 }
@@ -215,7 +236,8 @@ pub fn totals(listings: [Listing], minimum_gap: Number, units: Units) -> List<Te
   ]
 }
 
-pub fn report(listings: [Listing], minimum_gap: Number, units: Units) -> List<Text> {
+pub fn report(written: Description) -> List<Text> {
+  Description { listings, minimum_gap, units, .. } = written
   Units { temperature: degrees, heat } = units
   hot = listings.filter(listing => listing.side is :hot)
   var lines = (hot + listings.filter(listing => listing.side is :cold)).map(listing => {
@@ -231,15 +253,7 @@ pub fn report(listings: [Listing], minimum_gap: Number, units: Units) -> List<Te
       line.add(", {side.name} {inlet.text()} to {outlet.text()} {degrees}")
     }
 
-    smallest = gap(listings, entry.name)
-    line.add(", gap {smallest.text_beside([minimum_gap, 0])} {degrees}")
-    if smallest.is_under(exact(0)) {
-      line.add(", crossed")
-    } else if smallest.is_under(exact(minimum_gap)) {
-      line.add(", too low")
-    }
-
-    lines.push(line)
+    lines.push("{line}, {gap_label(written, entry.name)}")
   }
 
   lines + totals(listings, minimum_gap, units)

@@ -173,6 +173,10 @@ test "every name, number and order is read as it was written" (drawn: Sketch) {
   file = parse(written.text())
   expect file.title == written.title and file.units == written.units
   expect file.minimum_gap == written.minimum_gap
+  for exchanger in file.plant.exchangers {
+    expect exchanger.own_minimum == written.own_minimums.get(exchanger.name)
+  }
+
   expect file.plant.streams.size == written.listings.size
   for index, listing in written.listings {
     stream = file.plant.streams[index]

@@ -25,12 +25,10 @@ fn passage(balance: Balance, stop: Stop) -> Text {
 
 fn exchanger_line(file: PlantFile, balance: Balance, id: Size) -> Text {
   exchanger = file.plant.exchangers[id]
-  gap = balance.gaps[id]
   Units { temperature: degrees, heat } = file.units
   (hot, cold) = (passage(balance, exchanger.hot), passage(balance, exchanger.cold))
   "exchanger {exchanger.name}: {number_text(exchanger.heat)} {heat}, "
-    + "hot {hot} {degrees}, cold {cold} {degrees}, "
-    + "gap {gap.text(balance.minimum_gap)} {degrees}{gap.remark()}"
+    + "hot {hot} {degrees}, cold {cold} {degrees}, {balance.gaps[id].description(degrees)}"
 }
 
 pub fn write(file: PlantFile, balance: Balance) -> Text {

@@ -189,9 +189,7 @@ test "a name can't send a command to the terminal" {
 }
 
 fn expect_as_modeled(written: Description) {
-  Description { listings, minimum_gap, units, .. } = written.as_shown()
-  expect reported(written.text()).lines().join("\n")
-    == model.report(listings, minimum_gap, units).join("\n")
+  expect reported(written.text()).lines().join("\n") == model.report(written.as_shown()).join("\n")
 }
 
 test "the report is the model's, for any names and numbers" (sketched: Sketch) {

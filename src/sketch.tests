@@ -63,6 +63,7 @@ pub data Sketch {
   cold: StreamSketch,
   more_streams: List<(Side, StreamSketch)>,
   exchangers: List<ExchangerSketch>,
+  own_minimums: List<(u8, Amount)>,
 }
 
 // What the engineer means to say, with no help from the code that reads it.
@@ -70,6 +71,7 @@ pub data Description {
   title: Text,
   units: Units,
   minimum_gap: NonNegative,
+  own_minimums: Map<Text, NonNegative>,
   listings: List<Listing>,
 }
 
@@ -90,6 +92,12 @@ pub fn Sketch.description(self) -> Description {
     order.insert(Int(pick.place) % (order.size + 1), entry)
   }
 
+  names = listings.flat_map(listing => listing.entries.map(entry => entry.name))
+  var own_minimums = Map<Text, NonNegative>()
+  for (pick, gap) in @own_minimums {
+    if not names.is_empty() { own_minimums[names[Int(pick) % names.size]] = gap.size() }
+  }
+
   units = @units.map(((temperature, heat)) => Units {
     temperature: temperature.content.replace(" ", "-"),
     heat: heat.content.replace(" ", "-"),
@@ -99,13 +107,19 @@ pub fn Sketch.description(self) -> Description {
     title: @title.text(),
     units: units else Units {},
     minimum_gap: @minimum_gap.size(),
+    own_minimums,
     listings,
   }
 }
 
 // A plant with only a few small numbers, so that temperatures tie and streams land on their
 // targets.
-pub data Huddle { minimum_gap: u8, streams: [(u8, u8?, u8); 5], exchangers: List<(u8, Pick)> }
+pub data Huddle {
+  minimum_gap: u8,
+  streams: [(u8, u8?, u8); 5],
+  exchangers: List<(u8, Pick)>,
+  own_minimums: List<(u8, u8)>,
+}
 
 pub fn Huddle.description(self) -> Description {
   name = Name { first: :letter, more: [] }
@@ -126,15 +140,22 @@ pub fn Huddle.description(self) -> Description {
     more_streams: [(:cold, streams[2]), (:hot, streams[3]), (:cold, streams[4])],
     exchangers: @exchangers.first_items(4)
       .map(((heat, pick)) => ExchangerSketch { name, heat: :whole(heat % 5), pick }),
+    own_minimums: @own_minimums.map(((pick, gap)) => (pick, Amount.whole(gap % 5))),
   }
 
   sketched.description()
+}
+
+// The minimum that applies to an exchanger.
+pub fn Description.minimum_of(self, name: Str) -> NonNegative {
+  @own_minimums.get(name) else @minimum_gap
 }
 
 // The plant's file.
 pub fn Description.text(self) -> Text {
   var text = "title {@title}\nunits {@units.temperature} {@units.heat}\n"
   text.add("minimum-gap {@minimum_gap}\n")
+  for name, gap in @own_minimums { text.add("gap-for {name} {gap}\n") }
   for Listing { name, side, start, target, per_degree, entries } in @listings {
     text.add("{side.name} {name}\nstart {start}\nper-degree {per_degree}\n")
     if target is some(end) { text.add("target {end}\n") }
@@ -152,6 +173,7 @@ pub fn Description.as_shown(self) -> Description {
     title: shown(@title),
     units: Units { temperature: shown(@units.temperature), heat: shown(@units.heat) },
     minimum_gap: @minimum_gap,
+    own_minimums: Map.of_pairs(@own_minimums.map((name, gap) => (shown(name), gap))),
     listings: @listings.map(listing => Listing {
       ..listing,
       name: shown(listing.name),

@@ -1,7 +1,7 @@
 // The temperatures along each stream, and the gap across each exchanger.
 import big { Integer }
 import ./fraction { Fraction, is_under, lower_is_under, units_in_one }
-import ./plant { Exchanger, NonNegative, Number, Plant, Stream }
+import ./plant { Exchanger, NonNegative, Number, Plant, Stream, number_text }
 
 // The heat that a stream has gained in its first `count` exchangers, in millionths. For a hot
 // stream that's negative.
@@ -104,8 +104,12 @@ spec fn is_smallest_gap(
     and is_at_most(gap, hot_out, cold_in)
 }
 
-// `smallest` is the lesser of the gaps at an exchanger's two ends.
-pub data Gap { smallest: Fraction, is_flagged: Bool }
+pub spec fn minimum_for(exchanger: Exchanger, plant_minimum: NonNegative) -> NonNegative {
+  exchanger.own_minimum else plant_minimum
+}
+
+// `smallest` is the lesser of the gaps at an exchanger's two ends, and is judged against `minimum`.
+pub data Gap { smallest: Fraction, minimum: NonNegative, has_own_minimum: Bool, is_flagged: Bool }
 
 // Whether heat would have to flow from the colder stream to the warmer one.
 pub fn Gap.is_crossed(self) -> Bool {
@@ -114,21 +118,26 @@ pub fn Gap.is_crossed(self) -> Bool {
   @smallest.is_below(Fraction.of(0))
 }
 
-pub fn Gap.text(self, minimum: NonNegative) -> Text { @smallest.text(limits: [minimum, 0]) }
+pub fn Gap.text(self) -> Text { @smallest.text(limits: [@minimum, 0]) }
 
-pub fn Gap.remark(self) -> Str {
-  if @is_crossed() { ", crossed" } else if @is_flagged { ", too low" } else { "" }
+// What the diagram and the report say of a gap.
+pub fn Gap.description(self, unit: Str) -> Text {
+  own = if @has_own_minimum { ", minimum {number_text(@minimum)} {unit}" } else { "" }
+  remark = if @is_crossed() { ", crossed" } else if @is_flagged { ", too low" } else { "" }
+  "gap {@text()} {unit}{own}{remark}"
 }
 
 fn gap_across(
   exchanger: Exchanger,
   hot: [Fraction],
   cold: [Fraction],
-  minimum: NonNegative,
+  plant_minimum: NonNegative,
 ) -> Gap {
   require exchanger.hot.position + 1 < hot.size, exchanger.cold.position + 1 < cold.size
   claim is_smallest_gap(result.smallest, exchanger, hot, cold)
-  claim result.is_flagged == is_under(result.smallest, minimum)
+  claim result.minimum == minimum_for(exchanger, plant_minimum)
+  claim result.has_own_minimum == (exchanger.own_minimum is not none)
+  claim result.is_flagged == is_under(result.smallest, result.minimum)
   claim every limit: Number {
     is_under(result.smallest, limit) == has_closer_end(exchanger, hot, cold, limit)
   }
@@ -137,8 +146,14 @@ fn gap_across(
   right = hot[exchanger.hot.position + 1].minus(cold[exchanger.cold.position])
   proof lower_is_under(left, right)
   proof lower_is_under(right, left)
+  minimum = exchanger.own_minimum else plant_minimum
   is_flagged = left.is_below(Fraction.of(minimum)) or right.is_below(Fraction.of(minimum))
-  Gap { smallest: if left.is_below(right) { left } else { right }, is_flagged }
+  Gap {
+    smallest: if left.is_below(right) { left } else { right },
+    minimum,
+    has_own_minimum: exchanger.own_minimum is not none,
+    is_flagged,
+  }
 }
 
 // A list of temperatures for each of a plant's streams, and a gap for each of its exchangers.
@@ -156,15 +171,18 @@ pub fn balance(plant: Plant, minimum_gap: NonNegative) -> Balance {
     hot = result.temperatures[exchanger.hot.stream]
     cold = result.temperatures[exchanger.cold.stream]
     is_smallest_gap(gap.smallest, exchanger, hot, cold)
-      and gap.is_flagged == has_closer_end(exchanger, hot, cold, minimum_gap)
+      and gap.minimum == minimum_for(exchanger, minimum_gap)
+      and gap.has_own_minimum == (exchanger.own_minimum is not none)
+      and gap.is_flagged
+        == has_closer_end(exchanger, hot, cold, minimum_for(exchanger, minimum_gap))
       and gap.is_crossed() == has_closer_end(exchanger, hot, cold, 0)
   }
 
   // Whatever the minimum, an exchanger that would have to move heat uphill never goes unflagged.
   claim every gap in result.gaps { gap.is_flagged or not gap.is_crossed() }
 
-  // A gap never contradicts the flag that's beside it.
-  claim every gap in result.gaps { gap.is_flagged == is_under(gap.smallest, minimum_gap) }
+  // A gap never contradicts the minimum and the flag that are beside it.
+  claim every gap in result.gaps { gap.is_flagged == is_under(gap.smallest, gap.minimum) }
 
   by_stream = List.filled_by(plant.streams.size, index => temperatures_along(plant, index))
   gaps = plant.exchangers.map(exchanger => {

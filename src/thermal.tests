@@ -1,4 +1,5 @@
 import ./plant { Number }
+import ./plant_file
 import ./samples
 
 fn shown(plant: Plant, index: Size) -> List<Text> {
@@ -21,7 +22,7 @@ test "the largest numbers don't overflow" {
 
 fn only_gap(plant: Plant, minimum: NonNegative) -> (Text, Bool) {
   gap = balance(plant, minimum).gaps[0]
-  (gap.text(minimum), gap.is_flagged)
+  (gap.text(), gap.is_flagged)
 }
 
 test "the gap is the smaller of the two ends" {
@@ -39,11 +40,28 @@ test "a gap that equals the minimum isn't flagged, and one a hair below it is" {
 
 test "crossed temperatures are flagged even if the minimum is 0" {
   gap = balance(samples.pair(hot: (60, 1), cold: (20, 10), heat: 45), 0).gaps[0]
-  expect gap.is_flagged and gap.is_crossed() and gap.text(0) == "-5"
+  expect gap.is_flagged and gap.is_crossed() and gap.text() == "-5"
+}
+
+test "an exchanger's own minimum decides its flag and its rounding, whatever the plant's" {
+  (heat, own, expected): (NonNegative, NonNegative, Str) = each(
+    (2, 8, "gap 8 K, minimum 8 K"),
+    (2, 8.000001, "gap 8 K, minimum 8.000001 K, too low"),
+    (2.000001, 8, "gap 7.999999 K, minimum 8 K, too low"),
+    (1.996, 8.004, "gap 8.004 K, minimum 8.004 K"),
+    (2.001, 3, "gap 8 K, minimum 3 K"),
+    (10, 0, "gap 0 K, minimum 0 K"),
+    (10.001, 0, "gap -0.001 K, minimum 0 K, crossed"),
+    (10.001, 3, "gap -0.001 K, minimum 3 K, crossed"),
+  )
+
+  lines = "per-degree 1\nexchanger E {heat}\n"
+  file = plant_file.parse("gap-for E {own}\nhot A\nstart 30\n{lines}cold B\nstart 20\n{lines}")
+  expect balance(file.plant, each(0, 8, 50)).gaps[0].description("K") == expected
 }
 
 test "gaps use the temperatures that earlier exchangers leave" {
-  expect balance(samples.orange_juice(), 8).gaps.map(gap => gap.text(8))
+  expect balance(samples.orange_juice(), 8).gaps.map(gap => gap.text())
     == ["19", "19.6", "17", "10", "12.6", "7.17", "38", "36.67"]
 }
 
