@@ -199,3 +199,35 @@ test "the report is the model's, for any names and numbers" (sketched: Sketch) {
 test "the report is the model's, where temperatures often tie" (huddle: Huddle) {
   expect_as_modeled(huddle.description())
 }
+
+test "a crossed exchanger shows its own minimum too" {
+  plant = """
+    minimum-gap 5
+    gap-for E 2 12
+    hot A
+      start 80
+      per-degree 2
+      exchanger E 1 20
+      exchanger E 2 100
+    cold B
+      start 10
+      per-degree 4
+      exchanger E 1 20
+    cold C
+      start 25
+      per-degree 10
+      exchanger E 2 100
+    """
+  expect reported(plant) == """
+    hot A: 80 to 20 °C
+    cold B: 10 to 15 °C
+    cold C: 25 to 35 °C
+    exchanger E 1: 20 kW, hot 80 to 70 °C, cold 10 to 15 °C, gap 60 °C
+    exchanger E 2: 100 kW, hot 70 to 20 °C, cold 25 to 35 °C, gap -5 °C, minimum 12 °C, crossed
+    recovered: 120 kW
+    heating: 0 kW, least 0 kW
+    cooling: 0 kW, least 0 kW
+    pinch: none
+
+    """
+}
