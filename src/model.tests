@@ -212,7 +212,8 @@ pub fn least(listings: [Listing], minimum_gap: Number) -> Least {
 }
 
 // The report's last four lines.
-pub fn totals(listings: [Listing], minimum_gap: Number, units: Units) -> List<Text> {
+pub fn totals(written: Description) -> List<Text> {
+  Description { listings, minimum_gap, own_minimums, units, .. } = written
   var recovered = exact(0), heating = exact(0), cooling = exact(0)
   for listing in listings {
     for entry in listing.entries {
@@ -223,7 +224,12 @@ pub fn totals(listings: [Listing], minimum_gap: Number, units: Units) -> List<Te
     if kind == "heater" { heating = heating.plus(duty) } else { cooling = cooling.plus(duty) }
   }
 
-  best = least(listings, minimum_gap)
+  var best = least(listings, minimum_gap)
+  has_flag = listings.any(listing => listing.entries.any(entry => is_flagged(written, entry.name)))
+  if heating.is_under(best.heating) and not has_flag {
+    best = least(listings, own_minimums.values().min() else panic("only a gap-for line allows it"))
+  }
+
   Units { temperature: degrees, heat } = units
   [
     "recovered: {recovered.heat_text()} {heat}",
@@ -237,7 +243,7 @@ pub fn totals(listings: [Listing], minimum_gap: Number, units: Units) -> List<Te
 }
 
 pub fn report(written: Description) -> List<Text> {
-  Description { listings, minimum_gap, units, .. } = written
+  Description { listings, units, .. } = written
   Units { temperature: degrees, heat } = units
   hot = listings.filter(listing => listing.side is :hot)
   var lines = (hot + listings.filter(listing => listing.side is :cold)).map(listing => {
@@ -256,5 +262,5 @@ pub fn report(written: Description) -> List<Text> {
     lines.push("{line}, {gap_label(written, entry.name)}")
   }
 
-  lines + totals(listings, minimum_gap, units)
+  lines + totals(written)
 }

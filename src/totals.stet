@@ -6,7 +6,7 @@ import ./fraction { Fraction, units_in_one }
 import ./pinch { Least, excess, held_at, net_need, share, shortfall_at }
 import ./plant { Exchanger, NonNegative, Plant, Side, Stop, Stream }
 import ./plant_file { Units }
-import ./thermal { Balance, held_after }
+import ./thermal { Balance, held_after, minimum_for }
 import ./utility { Kind, heat_text, held_at_end, lacking }
 
 // The duties of all the heaters, or of all the coolers.
@@ -44,13 +44,43 @@ fn total_duty(plant: Plant, kind: Kind) -> Integer {
   total
 }
 
+fn lowest_minimum(plant: Plant, minimum_gap: NonNegative) -> NonNegative {
+  claim result <= minimum_gap
+    and every exchanger in plant.exchangers { result <= minimum_for(exchanger, minimum_gap) }
+  claim result == minimum_gap
+    or any exchanger in plant.exchangers { exchanger.own_minimum == result }
+
+  var lowest = minimum_gap
+  for exchanger in plant.exchangers {
+    if exchanger.own_minimum is some(own) and own < lowest { lowest = own }
+  }
+
+  lowest
+}
+
 pub data Totals { recovered: Integer, heating: Integer, cooling: Integer, least: Least }
 
 pub fn Totals.new(plant: Plant, minimum_gap: NonNegative) -> Totals {
   claim result.recovered.value() == plant.exchangers.sum(each => each.heat.units) * 1_000_000
   claim result.heating.value() == bought(plant, plant.streams, :heater)
   claim result.cooling.value() == bought(plant, plant.streams, :cooler)
-  claim identical(result.least, pinch.least(plant, minimum_gap))
+
+  // The least goes by the plant's minimum, unless heating would be below it with no flag.
+  spec usual = pinch.least(plant, minimum_gap)
+  claim if every exchanger in plant.exchangers {
+    minimum_for(exchanger, minimum_gap) >= minimum_gap
+  } {
+    identical(result.least, usual)
+  }
+
+  claim if thermal.balance(plant, minimum_gap) returns balance {
+    if spare(result.heating, usual.heating) < 0
+        and every gap in balance.gaps { not gap.is_flagged } {
+      identical(result.least, pinch.least(plant, lowest_minimum(plant, minimum_gap)))
+    } else {
+      identical(result.least, usual)
+    }
+  }
 
   // Heating less its least equals cooling less its least.
   claim spare(result.heating, result.least.heating) == spare(result.cooling, result.least.cooling)
@@ -63,21 +93,32 @@ pub fn Totals.new(plant: Plant, minimum_gap: NonNegative) -> Totals {
     }
   }
 
-  least = pinch.least(plant, minimum_gap)
+  heating = total_duty(plant, :heater)
+  var least = pinch.least(plant, minimum_gap)
+  proof heaters_cover_the_least(plant, minimum_gap, least.heating)
+
+  // An exchanger that's allowed a smaller gap can beat that least and not be flagged. Then it's no
+  // least at all, but the one for the lowest minimum still is.
+  lowest = lowest_minimum(plant, minimum_gap)
+  if lowest < minimum_gap
+      and Fraction.whole(heating).is_below(least.heating)
+      and thermal.balance(plant, minimum_gap).gaps.all(gap => not gap.is_flagged) {
+    least = pinch.least(plant, lowest)
+    proof heaters_cover_the_least(plant, lowest, least.heating)
+  }
+
   proof heat_is_conserved(plant)
   prove if thermal.balance(plant, minimum_gap) returns balance {
     if every gap in balance.gaps { not gap.is_flagged } {
-      every exchanger in plant.exchangers { keeps_gap(plant, exchanger, minimum_gap) }
+      every exchanger in plant.exchangers {
+        keeps_gap(plant, exchanger, minimum_for(exchanger, minimum_gap))
+      }
     }
   }
 
-  proof heaters_cover_the_least(plant, minimum_gap, least.heating)
-  Totals {
-    recovered: total_recovered(plant),
-    heating: total_duty(plant, :heater),
-    cooling: total_duty(plant, :cooler),
-    least,
-  }
+  proof all_keep_the_lowest(plant, minimum_gap, lowest)
+
+  Totals { recovered: total_recovered(plant), heating, cooling: total_duty(plant, :cooler), least }
 }
 
 // The end of the report, which is also in the diagram's heading.

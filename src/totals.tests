@@ -3,10 +3,9 @@ import ./sketch { Description, Huddle, Sketch }
 import ./thermal
 
 fn expect_sound_totals(written: Description) {
-  plant = Plant.join(written.listings)
+  plant = plant_file.parse(written.text()).plant
   totals = Totals(plant, written.minimum_gap)
-  expect totals.lines(written.units)
-    == model.totals(written.listings, written.minimum_gap, written.units)
+  expect totals.lines(written.units) == model.totals(written)
 
   spare_heating = Fraction.whole(totals.heating).minus(totals.least.heating)
   spare_cooling = Fraction.whole(totals.cooling).minus(totals.least.cooling)
@@ -22,4 +21,61 @@ test "the totals are the model's, and only beat the least by a flag" (sketched: 
 
 test "the same holds where temperatures often tie" (huddle: Huddle) {
   expect_sound_totals(huddle.description())
+}
+
+test "the same holds where every exchanger is allowed less than the plant's minimum" (
+  huddle: Huddle,
+  allowed: u8,
+) {
+  var written = Description { ..huddle.description(), minimum_gap: 6 }
+  for entry in written.listings.flat_map(listing => listing.entries) {
+    written.own_minimums[entry.name] = NonNegative(allowed % 3)
+  }
+
+  expect_sound_totals(written)
+}
+
+// The regenerator's gap is 5 °C for a heat of 1482, and 10 °C for 1387. The trim's is 33 °C.
+fn least_lines(heat: NonNegative, gap_lines: Str) -> List<Text> {
+  file = plant_file.parse("""
+    {gap_lines}
+    hot Juice
+      start 95
+      target 4
+      per-degree 19
+      exchanger Trim 0
+      exchanger Regenerator {heat}
+    cold Feed
+      start 12
+      target 95
+      per-degree 19
+      exchanger Regenerator {heat}
+    cold Spare
+      start 62
+      per-degree 1
+      exchanger Trim 0
+    """)
+  copy Totals(file.plant, 10).lines(file.units)[1..]
+}
+
+test "if a plant would beat its least with no flag, the least goes by its lowest minimum" {
+  expect least_lines(1482, "gap-for Regenerator 5\ngap-for Trim 30") == [
+    "heating: 95 kW, least 95 kW",
+    "cooling: 247 kW, least 247 kW",
+    "pinch: hot 95 °C, cold 90 °C",
+  ]
+  expect least_lines(1482, "gap-for Regenerator 5\ngap-for Trim 3")[0]
+    == "heating: 95 kW, least 57 kW"
+  expect least_lines(1387.000001, "gap-for Regenerator 5")[0] == "heating: 190 kW, least 95 kW"
+}
+
+test "in any other plant, the least goes by the plant's minimum" {
+  expect least_lines(1387, "gap-for Regenerator 5") == [
+    "heating: 190 kW, least 190 kW",
+    "cooling: 342 kW, least 342 kW",
+    "pinch: hot 95 °C, cold 85 °C",
+  ]
+
+  flagging = each("gap-for Regenerator 5.000001", "gap-for Regenerator 5\ngap-for Trim 34")
+  expect least_lines(1482, flagging)[0] == "heating: 95 kW, least 190 kW"
 }

@@ -146,6 +146,16 @@ spec fn keeps_gap(plant: Plant, exchanger: Exchanger, minimum_gap: NonNegative) 
     )
 }
 
+// Exchangers that each keep the minimum that applies to them all keep the lowest of those.
+proof fn all_keep_the_lowest(plant: Plant, minimum_gap: NonNegative, lowest: NonNegative) {
+  require every exchanger in plant.exchangers { lowest <= minimum_for(exchanger, minimum_gap) }
+  claim every exchanger in plant.exchangers {
+    if keeps_gap(plant, exchanger, minimum_for(exchanger, minimum_gap)) {
+      keeps_gap(plant, exchanger, lowest)
+    }
+  }
+}
+
 // What a stream holds above T, or above T less the minimum gap, after `count` exchangers.
 spec fn above(
   plant: Plant,
