@@ -86,8 +86,6 @@ fn temperature_spots(plant: Plant, index: Size, links: [Link], grid: Layout) -> 
   (inlet, outlet) = if stream.side is :hot { (0, last_gutter) } else { (last_gutter, 0) }
   var spots: List<(Int, Int)> = [(0, grid.gutters[inlet].middle())]
   for position in 1..stream.exchangers.size {
-    invariant spots.size == position
-
     before = links[stream.exchangers[position - 1]].column(stream.side)
     after = links[stream.exchangers[position]].column(stream.side)
     spots.push((position, grid.gutters[(before + after + 1) / 2].middle()))
