@@ -48,6 +48,20 @@ unreadable file, and 3 if it couldn't be written.
 - `--minimum-gap` overrides the `minimum-gap` line. One of them is needed.
 - The units are only labels, so any consistent pair will do. Numbers can have 6 decimal places.
 
+## A minimum gap for one exchanger
+
+    gap-for Boiler economizer 30
+
+That exchanger is judged against 30, in place of the plant's minimum, which may be higher or lower.
+The line is read like an `exchanger` line: the number is the last word, and the rest is the name. It
+can go anywhere in the file, and doesn't end a stream's lines. A name that's no exchanger's, a
+second line for the same exchanger, or a number that's missing or negative is a mistake. The plant
+still needs its minimum, and `--minimum-gap` doesn't override a `gap-for` line.
+
+The diagram and the report give such an exchanger's minimum after its gap, flagged or not:
+
+    gap 28 °C, minimum 30 °C, too low
+
 ## Heaters, coolers and the least
 
 After its last exchanger, a stream that's below its target gets a heater, and one above it a cooler,
@@ -58,6 +72,10 @@ At a temperature T, the shortfall is the heat that cold streams take above T les
 less the heat that hot streams give above T. The least heating is the largest shortfall, or 0. The
 least cooling is that, plus all that hot streams give, less all that cold ones take. The pinch is the
 highest T with the largest shortfall, and there's none if either least is 0.
+
+The minimum gap here is the plant's, with one exception. An exchanger that's allowed a smaller gap
+can bring heating below that least. If heating is below it and no exchanger is flagged, both leasts
+and the pinch go by the lowest `gap-for` number instead.
 
 `--report` gives text in place of the diagram. For the plant above, that's:
 
@@ -74,29 +92,30 @@ until it's shown, so the rounded ones may not quite add up.
 
 ## What's proved and what's tested
 
-The proofs begin with the streams and entries that were read from your file. They end with numbers
-and with positions in pixels, before those are written as SVG or as a report.
+The proofs begin with the streams, entries and `gap-for` lines that were read from your file. They
+end with numbers and with positions in pixels, before those are written as SVG or as a report.
 
 **Proved,** for every plant:
 - **The plant.** It's accepted just when each exchanger is listed on exactly one hot and one cold
-  stream, with the same heat. It keeps every name, side, start, target, heat per degree, heat and
-  order that was listed.
+  stream, with the same heat, and each `gap-for` line names one. It keeps every name, side, start,
+  target, heat per degree, heat and order that was listed. An exchanger has a minimum of its own
+  just when a `gap-for` line names it, and it's that line's number.
 - **Temperatures.** Each is exactly the stream's start, less (hot) or plus (cold) the heat
   transferred so far divided by its heat per degree.
 - **Gaps.** An exchanger's gap is exactly the smaller of those at its two ends. It's marked for a
-  flag just when that's below the minimum, and as crossed just when it's below zero. So a crossed one
-  is always flagged.
+  flag just when that's below its own minimum, or the plant's if it has none, and as crossed just
+  when it's below zero. So a crossed one is always flagged.
 - **Rounding.** A temperature or a gap is rounded to the nearest, to at least two places, and never
-  across a limit that it's given. That a gap is given the minimum and zero is only tested, and so is
+  across a limit that it's given. That a gap is given its minimum and zero is only tested, and so is
   writing out the digits. A duty, a total or a least is rounded to the nearest too, with just enough
   places beyond two that only 0 comes out as 0.
 - **Heaters and coolers.** A stream gets one just when its exchangers leave it off its target, and
   its duty brings the stream exactly there. It's marked as past its target just when it's a hot
   stream's heater or a cold stream's cooler.
 - **The least.** No temperature has a shortfall above the least heating, and one has just that
-  shortfall unless it's 0. The least cooling and the pinch are as described above, and neither least
-  is negative. These rest on the streams' starts and ends being sorted, which is checked on every
-  call.
+  shortfall unless it's 0. The least cooling, the pinch and the minimum gap that they all go by are
+  as described above, and neither least is negative. These rest on the streams' starts and ends
+  being sorted, which is checked on every call.
 - **Totals.** Recovered, heating and cooling are the exact sums of the exchangers, the heaters and
   the coolers. Heating less its least equals cooling less its least. If no exchanger is flagged,
   heating is never below its least.
@@ -112,7 +131,8 @@ and with positions in pixels, before those are written as SVG or as a report.
   every column.
 
 **Only tested:**
-- Reading the file and the options, the messages and the warnings, and saving what's written.
+- Reading the file and the options, the messages and the warnings, and saving what's written. That
+  includes refusing a second `gap-for` line for an exchanger.
 - Writing the report, and that the diagram agrees with it. Tests compare both with an exact model.
 - That plants of up to 8 exchangers get the fewest bends possible. A large, tangled plant may get
   more than the fewest, and the time that it takes has no proved limit.
