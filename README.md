@@ -92,40 +92,43 @@ until it's shown, so the rounded ones may not quite add up.
 
 ## What's proved and what's tested
 
-The proofs begin with the streams, entries and `gap-for` lines that were read from your file. They
-end with numbers and with positions in pixels, before those are written as SVG or as a report.
+The proofs begin with the streams, exchangers and minimum gaps that were read from your file. They
+end with numbers, flags and positions. Reading the file, and writing the results as a diagram, a
+report or a warning, are only tested.
 
 **Proved,** for every plant:
-- **The plant.** It's accepted just when each exchanger is listed on exactly one hot and one cold
-  stream, with the same heat, and each `gap-for` line names one. It keeps every name, side, start,
-  target, heat per degree, heat and order that was listed. An exchanger has a minimum of its own
-  just when a `gap-for` line names it, and it's that line's number.
+- **The plant.** Once its lines are read, it's accepted just when each exchanger is on exactly one
+  hot and one cold stream, with the same heat, and each `gap-for` line names an exchanger. It keeps
+  every name, side, start, target, heat per degree, heat and order that was listed. An exchanger has
+  a minimum of its own just when a `gap-for` line names it, and it's that line's number.
 - **Temperatures.** Each is exactly the stream's start, less (hot) or plus (cold) the heat
   transferred so far divided by its heat per degree.
-- **Gaps.** An exchanger's gap is exactly the smaller of those at its two ends. It's marked for a
-  flag just when that's below its own minimum, or the plant's if it has none, and as crossed just
-  when it's below zero. So a crossed one is always flagged.
-- **Rounding.** A temperature or a gap is rounded to the nearest, to at least two places, and never
-  across a limit that it's given. That a gap is given its minimum and zero is only tested, and so is
-  writing out the digits. A duty, a total or a least is rounded to the nearest too, with just enough
-  places beyond two that only 0 comes out as 0.
+- **Gaps.** An exchanger's gap is exactly the smaller of those at its two ends. It's flagged just
+  when that's below its own minimum, or the plant's if it has none. It's crossed just when the gap
+  is below zero, so a crossed one is always flagged.
+- **Rounding.** A temperature or a gap is rounded to the nearest, to at least two places. So is a
+  duty, a total or a least, with just enough extra places that only 0 comes out as 0. A gap is never
+  rounded across its minimum or zero: the rounding is proved to respect the limits that it's given,
+  but that it's given those two is only tested.
 - **Heaters and coolers.** A stream gets one just when its exchangers leave it off its target, and
-  its duty brings the stream exactly there. It's marked as past its target just when it's a hot
-  stream's heater or a cold stream's cooler.
-- **The least.** No temperature has a shortfall above the least heating, and one has just that
-  shortfall unless it's 0. The least cooling, the pinch and the minimum gap that they all go by are
-  as described above, and neither least is negative. These rest on the streams' starts and ends
-  being sorted, which is checked on every call.
+  its duty brings the stream exactly there. A stream is marked as past its target just when it's hot
+  and needs a heater, or cold and needs a cooler.
+- **The least.** The least heating is exactly the largest shortfall at any temperature, or 0. The
+  least cooling, the pinch and the minimum gap that they all go by are as described above, and
+  neither least is negative. One step, the program's sorting of temperatures, is checked on every
+  run and not proved. The least goes by one gap for the whole plant, so with `gap-for` lines, the
+  best that your own minimums allow may be higher or lower.
 - **Totals.** Recovered, heating and cooling are the exact sums of the exchangers, the heaters and
   the coolers. Heating less its least equals cooling less its least. If no exchanger is flagged,
-  heating is never below its least.
+  heating is never below its least. Where a low `gap-for` would break that rule, the program keeps
+  it by lowering the least, as described above.
 - **Columns.** Finding them always ends and never panics, given enough memory. Each hot stream meets
   its exchangers in the stated order from left to right, and each cold stream from right to left.
-  With the bends that are chosen, no end could be in an earlier column.
+  With the bends that are chosen, no link's end could be in a column further left.
 - **Bends.** If the orders can be kept with no bend, no link bends. No bent link could be
   straightened without bending one that's straight.
-- **Positions.** The ends' positions keep the same orders, and each temperature has a place between
-  the right two exchangers. A link's ends are in line just when it isn't bent. No two links run along
+- **Positions.** Exchangers stand in the stated order along each stream, with each temperature
+  between the right two. A link is vertical unless it's one of the bent ones. No two links run along
   each other, and none passes through another's end. Hot streams are above cold ones, each group in
   the order listed, with the bends in between. A heater's or a cooler's circle is downstream of
   every column.
