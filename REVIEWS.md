@@ -49,3 +49,47 @@ from the plant in README.md, whose minimum is 10.
 5. **A file that's cut short inside its last number is taken as it stands.** Add `gap-for E2 30` to
    the end of examples/targets.txt, and cut off the last two bytes. E2's minimum is then 3 °C, and
    its flag and warning are gone. Should a last line with no line ending get a warning?
+
+## 2027-01-08, at 62f8326
+
+**No bug found.** I looked where the review above didn't.
+
+### What I tried
+- 2,000 random plants with no `gap-for` line, against a build from before that ticket (579de97).
+  The diagrams, reports, warnings and exit codes were the same, byte for byte.
+- 2,000 plants with their streams listed in another order, and with every temperature lowered by
+  200. No gap, flag, total or least changed.
+- Bends on larger plants whose fewest is known: 2,000 with two streams and 9 to 40 exchangers, and
+  2,000 made of several small plants in one file. None got an extra bend.
+- Rings of up to 1,000 streams that all wait for each other, 2,000 exchangers in conflict on two
+  streams, and a report on 20,000 streams. Each took under a second.
+- Every Unicode character in a name and a title, which always gave well-formed XML. No control
+  character or direction mark that I put in a name or a unit reached the report or a warning.
+- Exponents, signs and the largest numbers, in the file and in `--minimum-gap`. Repeated and
+  misspelled options, UTF-16 and Windows-1252, unusual line breaks, and a file name that isn't UTF-8.
+- Named pipes, slow input, closed and full outputs, and eight runs saving to one file at once. All
+  5,000 warnings of a large plant reached a reader that waited 15 s.
+
+### For the owner to decide
+These follow the five above, which still stand. Nothing rules them out, and all exit with 0. Items 6
+to 8 start from the plant in README.md.
+
+6. **A stream with no target hides a saving.** The least only counts the heat that such a stream
+   already gives. Remove `target 4`, and the report has `heating: 627 kW, least 627 kW`, as if nothing
+   could be saved. Yet with the regenerator at 1387 kW, heating is 190 kW and nothing is flagged. An
+   exhaust is a likely stream to have no target. Should the least say when it rests on one?
+7. **A `gap-for` line with its number left out can clear another exchanger's flag.** Set the
+   regenerator to 1482 kW, so that its gap of 5 °C is flagged, and add an exchanger "Regenerator 2"
+   between two new streams. `gap-for Regenerator 2` then gives "Regenerator" a minimum of 2 °C, and
+   its flag and warning are gone. That's how the ticket says to read the line, but it also calls a
+   missing number a mistake. Should a line be refused if all its words are an exchanger's name?
+8. **An unusual line break can hide a line.** Only LF and CRLF end a line. Add `# gas` and
+   `gap-for Regenerator 40` with a lone CR between them, which many editors show as two lines. Both
+   are taken as the comment, so the gap of 33 °C isn't flagged. A vertical tab, a form feed and
+   U+2028 do the same. After a `title`, `hot` or `cold` line, the lost line becomes part of the name.
+   Should those characters end a line, or be refused?
+9. **`--out` overwrites a different plant.** In a folder with two plants, `heatgrid --out *.txt`
+   replaces the first with the second's diagram. A yes to item 4's question would cover this too.
+10. **A name that runs from right to left displaces a number in the report.** With a Hebrew name,
+    Chromium shows an exchanger's heat to the left of the name, and its "kW" to the right. A stream's
+    start moves in the same way. The text itself is right, and names in the diagram stand alone.
