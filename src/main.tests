@@ -218,6 +218,36 @@ test "a wrong gap-for line is refused, by its number" with scenarios {
   })
 }
 
+// The plant in README.md, with this heat in its regenerator.
+fn pasteurizer(heat: NonNegative = 950) -> Text {
+  """
+    minimum-gap 10
+    hot Pasteurized juice
+      start 95
+      target 4
+      per-degree 19
+      exchanger Regenerator {heat}
+    cold Fresh juice
+      start 12
+      target 95
+      per-degree 19
+      exchanger Regenerator {heat}
+
+    """
+}
+
+test "a comment doesn't hide the next line, whatever ends it" with scenarios {
+  ending = each("\r", "\u{b}", "\u{c}", "\u{85}", "\u{2028}", "\u{2029}")
+  plant = "{pasteurizer()}# gas{ending}gap-for Regenerator 40\n"
+  with_tool(() => {
+    result = run_command("- --report", input: plant)
+    expect result.stderr
+      == "heatgrid: Regenerator has a gap of 33 °C, below its own minimum of 40 °C\n"
+    expect result.stdout.contains(", gap 33 °C, minimum 40 °C, too low\n")
+    expect run_command("- --report", input: plant.replace("\n", ending)) == result
+  })
+}
+
 test "--out saves what would have been printed" with scenarios {
   with_tool(() => {
     printed = run_command("plant.txt")
