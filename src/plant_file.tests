@@ -1,5 +1,5 @@
 import ./plant { Stream }
-import ./sketch { Sketch }
+import ./sketch { Editor, Ending, Sketch }
 
 const sample = """
   # A comment
@@ -187,4 +187,32 @@ test "every name, number and order is read as it was written" (drawn: Sketch) {
     expect met.map(each => (each.name, each.heat))
       == listing.entries.map(each => (each.name, each.heat))
   }
+}
+
+// Lines that say nothing.
+table Filler | content: Str {
+  empty      | ""
+  blank      | " \t"
+  comment    | "# gas"
+}
+
+test "a plant, and the line of a mistake in it, are the same with any mix of line endings" (
+  drawn: Sketch,
+  fillers: List<(u8, Filler)>,
+  editor: Editor,
+  slip: u8,
+) {
+  var lines = drawn.description().text().lines().map(line => "{line}")
+  for (place, filler) in fillers { lines.insert(Int(place) % (lines.size + 1), filler.content) }
+  expect parse(editor.saved(lines.join("\n"))) == parse(drawn.description().text())
+
+  above = Int(slip) % (lines.size + 1)
+  lines.insert(above, "hot")
+  expect refusal(editor.saved(lines.join("\n"))) == "{above + 1}: expected a name after hot"
+}
+
+test "two endings in a row end two lines, unless they make a CRLF" {
+  endings = each(Ending.all).content + each(Ending.all).content
+  line = if endings == "\r\n" { 2 } else { 3 }
+  expect refusal("{each("", "# gas")}{endings}hot") == "{line}: expected a name after hot"
 }

@@ -165,6 +165,38 @@ pub fn Description.text(self) -> Text {
   text
 }
 
+pub table Ending      | content: Str {
+  lf                  | "\n"
+  crlf                | "\r\n"
+  cr                  | "\r"
+  vertical_tab        | "\u{b}"
+  form_feed           | "\u{c}"
+  next_line           | "\u{85}"
+  line_separator      | "\u{2028}"
+  paragraph_separator | "\u{2029}"
+}
+
+// How an editor saves a file. The lines take turns among the endings.
+pub data Editor { has_byte_order_mark: Bool, ending: Ending, more_endings: List<Ending> }
+
+// Replaces each LF in `text`.
+pub fn Editor.saved(self, text: Str) -> Text {
+  endings = [@ending] + @more_endings
+  var saved: Text = if @has_byte_order_mark { "\u{feff}" } else { "" }
+  for index, line in text.split('\n').list() {
+    if index > 0 {
+      ending = endings[(index - 1) % endings.size]
+
+      // An LF just after a CR would only make that ending a CRLF.
+      saved.add(if ending is :lf and saved.ends_with("\r") { "\r\n" } else { ending.content })
+    }
+
+    saved.add(line)
+  }
+
+  saved
+}
+
 fn shown(name: Str) -> Text { name.replace(Piece.control.content, "\u{fffd}".repeat(8)) }
 
 // XML can't hold a control character, so a picture has U+FFFD in its place.
