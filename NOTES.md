@@ -21,6 +21,7 @@
 8. The least heating is the largest shortfall at any temperature, and heating less its least equals
    cooling less its least.
 9. If no exchanger is flagged, heating is never below its least.
+10. A plant gives the same answers whichever line endings it has.
 
 ## Other rules
 - Hot streams are drawn above cold ones, each group in the order listed.

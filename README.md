@@ -47,6 +47,8 @@ unreadable file, and 3 if it couldn't be written.
   character and as "e" with an accent look alike, but don't pair up, so that plant is refused.
 - `--minimum-gap` overrides the `minimum-gap` line. One of them is needed.
 - The units are only labels, so any consistent pair will do. Numbers can have 6 decimal places.
+- A line ends at LF, CRLF, a lone CR, a vertical tab, a form feed, U+0085, U+2028 or U+2029. The
+  line numbers in messages count them all.
 
 ## A minimum gap for one exchanger
 

@@ -155,9 +155,16 @@ fn OpenStream.finish(self) -> Listing {
   Listing { name: @name, side: @side, start, target, per_degree, entries: @entries }
 }
 
+// Splits at each of Unicode's line endings, of which `Str.lines` only knows LF and CRLF.
+fn split_lines(text: Str) -> List<Str> {
+  text.lines().flat_map(line => unicode.split_where(line, char => {
+    char is '\r' | '\u{b}' | '\u{c}' | '\u{85}' | '\u{2028}' | '\u{2029}'
+  }))
+}
+
 pub fn parse(text: Str) -> PlantFile {
   var reader = Reader {}
-  for index, line in text.lines() {
+  for index, line in split_lines(text) {
     words = unicode.words(line)
     if words.is_empty() or words[0].starts_with("#") { continue }
     reader.read_line(Line { number: index + 1, text: line, keyword: words[0], values: words[1..] })
