@@ -291,6 +291,38 @@ test "a plant that's piped in isn't replaced by its diagram" with scenarios {
   })
 }
 
+test "another plant isn't replaced, as by --out *.txt" with scenarios {
+  other = "{pasteurizer(1387)}gap-for Regenerator 5\n"
+  with_tool(() => {
+    write_file("other.txt", other)
+    expect run_command("--out other.txt plant.txt") == refused(2, "--out would overwrite a plant")
+    expect read_file("other.txt") == other
+  })
+}
+
+test "a plant that's changed on its way through a pipe isn't replaced" with scenarios {
+  with_tool(() => {
+    write_file("p.txt", pasteurizer())
+    expect run_command("- --out p.txt", input: "{pasteurizer()}gap-for Regenerator 5\n")
+      == refused(2, "--out would overwrite a plant")
+    expect read_file("p.txt") == pasteurizer()
+  })
+}
+
+test "a plant with mistakes isn't replaced, if it has a per-degree line" with scenarios {
+  draft = each(
+    "# unfinished\rhot Juice\r  per-degree 19\r",
+    "\u{feff}per-degree",
+    "warm Juice\n\u{a0}\tper-degree\u{3000}a lot",
+  )
+  with_tool(() => {
+    write_file("draft.txt", draft)
+    expect run_command("- --report --out draft.txt", input: pasteurizer())
+      == refused(2, "--out would overwrite a plant")
+    expect read_file("draft.txt") == draft
+  })
+}
+
 test "whatever fails, the saved diagram is the old one or the new one" with scenarios {
   with_tool(() => {
     write_file("grid.svg", "earlier")
