@@ -29,6 +29,16 @@ table Trouble | exit_code: u8 {
 
 data Failure { trouble: Trouble, message: Text }
 
+// Saving never replaces a plant: a regular file has been read first, and wouldn't be accepted.
+claim before io.save_or_print(out, _) {
+  if out is some(path) {
+    any io.stat(seen) returned stat { seen == path and stat?.kind != :file }
+      or any io.read(seen, _) returned contents { seen == path and parse_plant(contents) fails }
+  }
+}
+
+claim never uses files except [files.read, io.save_or_print]
+
 fn read_source(file: cli.FileOrDash) -> List<u8> {
   io.reader_or_stdin(file.path()).read_all() catch e {
     fail Failure { trouble: :bad_command, message: "{e}" }

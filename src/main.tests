@@ -1,6 +1,7 @@
 // These tests run the real main on a simulated machine.
 import server/scenarios { CommandResult, check_all_or_nothing, read_file, run_command, write_file }
 import ./samples
+import ./sketch { Editor, Sketch }
 
 fn with_tool(scene: fn()) {
   scenarios.run(main, autostart: false, files: [("plant.txt", samples.orange_juice_text)], scene)
@@ -320,6 +321,25 @@ test "a plant with mistakes isn't replaced, if it has a per-degree line" with sc
     expect run_command("- --report --out draft.txt", input: pasteurizer())
       == refused(2, "--out would overwrite a plant")
     expect read_file("draft.txt") == draft
+  })
+}
+
+test "any plant is kept, and its diagram and its report are replaced" (
+  sketched: Sketch,
+  editor: Editor,
+) with scenarios {
+  plant = editor.saved(sketched.description().text())
+  with_tool(() => {
+    write_file("any.txt", plant)
+    for options in ["", "--report"] {
+      expect run_command("plant.txt {options} -o any.txt")
+        == refused(2, "--out would overwrite a plant")
+      expect read_file("any.txt") == plant
+
+      expect run_command("any.txt {options} -o out").exit_code == 0
+      expect run_command("plant.txt {options} -o out").exit_code == 0
+      expect read_file("out") == run_command("plant.txt {options}").stdout
+    }
   })
 }
 
