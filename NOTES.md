@@ -22,6 +22,7 @@
    cooling less its least.
 9. If no exchanger is flagged, heating is never below its least.
 10. A plant gives the same answers whichever line endings it has.
+11. `--out` never replaces a plant that the program would accept.
 
 ## Other rules
 - Hot streams are drawn above cold ones, each group in the order listed.
@@ -59,5 +60,5 @@
   and direction mark that way, since a terminal would act on them.
 - A plant needs at least one stream, but a stream needs no exchangers.
 - `#` starts a comment only at the start of a line, so "Pump #2" is a name.
-- `--out` replaces its file whole or not at all, and refuses the plant's own file. It also refuses
-  an exact copy, since that's the only way to know the file of a plant that's piped in.
+- `--out` replaces its file whole or not at all. It reads all of a regular file first. One that it
+  can't read might be a plant, so it's left alone, with exit code 3.

@@ -17,6 +17,11 @@ Name the plant `-` to read it from standard input. The exit code is 0 if the dia
 was written, with or without warnings, 1 for a mistake in the plant, 2 for a wrong option or an
 unreadable file, and 3 if it couldn't be written.
 
+`--out` replaces an earlier diagram or report, but never a plant. It refuses the plant's own file,
+and any regular UTF-8 file with a line whose first word is `per-degree`, so even a plant with
+mistakes is safe. It then exits with 2, and leaves the file untouched. That's all that it goes by: a
+draft with no such line, or one that isn't in UTF-8, is replaced. Nor can it stop the shell's `>`.
+
 ## Describing a plant
 
     # The title and the units are optional.
@@ -94,9 +99,9 @@ until it's shown, so the rounded ones may not quite add up.
 
 ## What's proved and what's tested
 
-The proofs begin with the streams, exchangers and minimum gaps that were read from your file. They
-end with numbers, flags and positions. Reading the file, and writing the results as a diagram, a
-report or a warning, are only tested.
+Apart from the one about saving, the proofs begin with the streams, exchangers and minimum gaps that
+were read from your file. They end with numbers, flags and positions. Reading the file, and writing
+the results as a diagram, a report or a warning, are only tested.
 
 **Proved,** for every plant:
 - **The plant.** Once its lines are read, it's accepted just when each exchanger is on exactly one
@@ -134,10 +139,14 @@ report or a warning, are only tested.
   each other, and none passes through another's end. Hot streams are above cold ones, each group in
   the order listed, with the bends in between. A heater's or a cooler's circle is downstream of
   every column.
+- **Saving.** `--out` only replaces a regular file after reading it, and never if what it read is a
+  plant that the program would accept. A plant that another program saves there between that reading
+  and the saving isn't covered.
 
 **Only tested:**
 - Reading the file and the options, the messages and the warnings, and saving what's written. That
-  includes refusing a second `gap-for` line for an exchanger.
+  includes refusing a second `gap-for` line for an exchanger, and keeping a plant with mistakes from
+  being replaced.
 - Writing the report, and that the diagram agrees with it. Tests compare both with an exact model.
 - That plants of up to 8 exchangers get the fewest bends possible. A large, tangled plant may get
   more than the fewest, and the time that it takes has no proved limit.

@@ -33,7 +33,9 @@ data Failure { trouble: Trouble, message: Text }
 claim before io.save_or_print(out, _) {
   if out is some(path) {
     any io.stat(seen) returned stat { seen == path and stat?.kind != :file }
-      or any io.read(seen, _) returned contents { seen == path and parse_plant(contents) fails }
+      or any io.read(seen, _) returned contents {
+        seen == path and not parse_plant(contents) returns _
+      }
   }
 }
 
@@ -53,19 +55,26 @@ fn parse_plant(source: [u8]) -> PlantFile {
   }
 }
 
-// A pipe doesn't say which file it came from, so the plant is also known by its contents.
-fn is_the_plant(out: Path, file: cli.FileOrDash, source: [u8]) -> Bool {
-  if file.path() is some(input) and io.is_same_file(input, out) { return true }
-  stat = io.stat(out) else return false
-  stat.kind is :file and stat.size == source.size and io.read(out) == source
+// Only a regular file is read, since reading a pipe or a terminal could wait forever.
+fn holds_a_plant(path: Path) -> Bool {
+  io.stat(path)?.kind == :file
+    and io.read(path).utf8() is some(text)
+    and plant_file.looks_like_a_plant(text)
 }
 
-fn write_output(options: Options, source: [u8], output: Str) {
-  {
-    if options.out is some(out) and is_the_plant(out.path(), options.file, source) {
-      fail Failure { trouble: :bad_command, message: "--out would overwrite the plant" }
-    }
+fn protect_plants(out: Path, file: cli.FileOrDash) {
+  if file.path() is some(input) and io.is_same_file(input, out) {
+    fail Failure { trouble: :bad_command, message: "--out would overwrite the plant" }
+  }
 
+  if holds_a_plant(out) {
+    fail Failure { trouble: :bad_command, message: "--out would overwrite a plant" }
+  }
+}
+
+fn write_output(options: Options, output: Str) {
+  {
+    if options.out is some(out) { protect_plants(out.path(), options.file) }
     io.save_or_print(options.out?.path(), add => add(output))
   } catch io.Error(e) {
     name = if options.report { "report" } else { "diagram" }
@@ -96,8 +105,7 @@ fn warn_of_passed_targets(file: PlantFile) {
 }
 
 fn run(options: Options) {
-  source = read_source(options.file)
-  file = parse_plant(source)
+  file = parse_plant(read_source(options.file))
   minimum_gap = options.minimum_gap else file.minimum_gap else fail Failure {
     trouble: :bad_plant,
     message: "the plant has no minimum-gap line, so add one or pass --minimum-gap",
@@ -105,7 +113,7 @@ fn run(options: Options) {
 
   balance = thermal.balance(file.plant, minimum_gap)
   output = if options.report { report.write(file, balance) } else { diagram.draw(file, balance) }
-  write_output(options, source, output)
+  write_output(options, output)
   warn_of_flags(file, balance)
   warn_of_passed_targets(file)
 }

@@ -287,7 +287,7 @@ test "neither the plant nor an earlier diagram is lost by a mistake" with scenar
 test "a plant that's piped in isn't replaced by its diagram" with scenarios {
   with_tool(() => {
     expect run_command("- -o plant.txt", input: samples.orange_juice_text)
-      == refused(2, "--out would overwrite the plant")
+      == refused(2, "--out would overwrite a plant")
     expect read_file("plant.txt") == samples.orange_juice_text
   })
 }
@@ -321,6 +321,19 @@ test "a plant with mistakes isn't replaced, if it has a per-degree line" with sc
     expect run_command("- --report --out draft.txt", input: pasteurizer())
       == refused(2, "--out would overwrite a plant")
     expect read_file("draft.txt") == draft
+  })
+}
+
+test "a file is replaced if it has no per-degree line, or isn't in UTF-8" with scenarios {
+  contents = each(
+    concat([""]),
+    concat(["# per-degree 19\nheat per-degree 19\nper-degrees 19\nPer-degree 19\n"]),
+    concat(["per-degree 19\n", [0xff]]),
+  )
+  with_tool(() => {
+    write_file("out", contents)
+    expect run_command("plant.txt -o out").exit_code == 0
+    expect read_file("out") == run_command("plant.txt").stdout
   })
 }
 

@@ -162,9 +162,19 @@ fn split_lines(text: Str) -> List<Str> {
   }))
 }
 
+// Every stream needs a per-degree line, and no diagram or report has one.
+pub fn looks_like_a_plant(text: Str) -> Bool {
+  split_lines(text).any(line => unicode.words(line).first() == "per-degree")
+}
+
 pub fn parse(text: Str) -> PlantFile {
+  claim if succeeds { looks_like_a_plant(text) }
+
   var reader = Reader {}
   for index, line in split_lines(text) {
+    invariant looks_like_a_plant(text)
+      or every stream in reader.streams { stream.per_degree is none }
+
     words = unicode.words(line)
     if words.is_empty() or words[0].starts_with("#") { continue }
     reader.read_line(Line { number: index + 1, text: line, keyword: words[0], values: words[1..] })
@@ -172,10 +182,17 @@ pub fn parse(text: Str) -> PlantFile {
 
   if reader.streams.is_empty() { fail Mistake { line: 1, message: "no streams are listed" } }
 
+  var listings = List<Listing>()
+  for index, stream in reader.streams {
+    invariant every done in 0..index { reader.streams[done].per_degree is not none }
+
+    listings.push(stream.finish())
+  }
+
   PlantFile {
     title: reader.title,
     units: reader.units else Units {},
     minimum_gap: reader.minimum_gap,
-    plant: Plant.join(reader.streams.map(stream => stream.finish()), reader.own_minimums),
+    plant: Plant.join(listings, reader.own_minimums),
   }
 }
