@@ -1,5 +1,6 @@
 // These tests run the real main on a simulated machine.
 import server/scenarios { CommandResult, check_all_or_nothing, read_file, run_command, write_file }
+import ./plant { number_text }
 import ./samples
 import ./sketch { Editor, Sketch }
 
@@ -246,6 +247,38 @@ test "a comment doesn't hide the next line, whatever ends it" with scenarios {
       == "heatgrid: Regenerator has a gap of 33 °C, below its own minimum of 40 °C\n"
     expect result.stdout.contains(", gap 33 °C, minimum 40 °C, too low\n")
     expect run_command("- --report", input: plant.replace("\n", ending)) == result
+  })
+}
+
+test "the least goes by the lowest minimum whatever the heat, and says so" with scenarios {
+  heat: NonNegative = each(1387, 1388, 1482, 1483)
+  plant = "{pasteurizer(heat)}gap-for Regenerator 5\n"
+  with_tool(() => {
+    expect run_command("- --report", input: plant).stdout.lines()[4..].join("\n") == """
+      heating: {number_text(1577 - heat)} kW, least 95 kW
+      cooling: {number_text(1729 - heat)} kW, least 247 kW
+      pinch: hot 95 °C, cold 90 °C
+      the least assumes a minimum gap of 5 °C everywhere
+      """
+  })
+}
+
+test "the least's gap is shown exactly, and is --minimum-gap's if that's lower" with scenarios {
+  plant = "{pasteurizer(1483)}gap-for Regenerator 5.125\n"
+  with_tool(() => {
+    expect run_command("- --report --minimum-gap 8", input: plant).stdout.lines()[4..] == [
+      "heating: 94 kW, least 97.38 kW",
+      "cooling: 246 kW, least 249.38 kW",
+      "pinch: hot 95 °C, cold 89.88 °C",
+      "the least assumes a minimum gap of 5.125 °C everywhere",
+    ]
+
+    expect run_command("- --report --minimum-gap 3", input: plant).stdout.lines()[4..] == [
+      "heating: 94 kW, least 57 kW",
+      "cooling: 246 kW, least 209 kW",
+      "pinch: hot 95 °C, cold 92 °C",
+      "the least assumes a minimum gap of 3 °C everywhere",
+    ]
   })
 }
 
