@@ -225,3 +225,64 @@ proof fn peak_covers_net(kinks: [Kink], largest: Fraction, at: Fraction?) {
 
   if kinks.size > 0 { is_straight(kinks, kinks.size, kinks[kinks.size - 1].at) }
 }
+
+spec fn is_level(a: Fraction, b: Fraction) -> Bool { not is_above(a, b) and not is_above(b, a) }
+
+pub spec fn agree(a: Least, b: Least) -> Bool {
+  is_level(a.heating, b.heating)
+    and is_level(a.cooling, b.cooling)
+    and (a.pinch is none) == (b.pinch is none)
+    and if a.pinch is some(first) and b.pinch is some(second) {
+      is_level(first.hot, second.hot) and is_level(first.cold, second.cold)
+    }
+}
+
+// Where the shortfall is `reached`, it compares with any other heat as that does.
+proof fn compares_alike(
+  plant: Plant,
+  minimum_gap: NonNegative,
+  reached: Fraction,
+  other: Fraction,
+) {
+  claim every t: Fraction {
+    if excess(plant, minimum_gap, t, reached) == 0 {
+      (excess(plant, minimum_gap, t, other) > 0) == is_above(reached, other)
+        and (excess(plant, minimum_gap, t, other) < 0) == is_above(other, reached)
+    }
+  } by {
+    has_same_order(shortfall_at(plant, minimum_gap, t), t.bottom.value(), reached, other)
+  }
+}
+
+proof fn has_same_order(heat: Int, bottom: Int, same: Fraction, other: Fraction) {
+  require bottom > 0
+
+  spec difference = heat * other.bottom.value() - other.top.value() * bottom
+  claim if heat * same.bottom.value() == same.top.value() * bottom {
+    (difference > 0) == is_above(same, other) and (difference < 0) == is_above(other, same)
+  }
+}
+
+// Streams that all have targets have the same shortfalls, whatever their exchangers do.
+pub proof fn targets_settle_the_least(a: Plant, b: Plant, minimum_gap: NonNegative) {
+  require identical(a.streams, b.streams), every stream in a.streams { stream.target is not none }
+  claim if least(a, minimum_gap) returns first and least(b, minimum_gap) returns second {
+    agree(first, second)
+  }
+
+  prove net_need(a) == net_need(b)
+  prove every t: Fraction {
+    shortfall_at(a, minimum_gap, t) == shortfall_at(b, minimum_gap, t)
+  }
+
+  if least(a, minimum_gap) returns first and least(b, minimum_gap) returns second {
+    compares_alike(a, minimum_gap, first.heating, second.heating)
+    compares_alike(b, minimum_gap, second.heating, first.heating)
+    prove is_level(first.heating, second.heating)
+    prove is_level(first.cooling, second.cooling)
+    prove (first.pinch is none) == (second.pinch is none)
+    prove if first.pinch is some(one) and second.pinch is some(other) {
+      is_level(one.hot, other.hot)
+    }
+  }
+}

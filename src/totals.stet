@@ -64,23 +64,8 @@ pub fn Totals.new(plant: Plant, minimum_gap: NonNegative) -> Totals {
   claim result.recovered.value() == plant.exchangers.sum(each => each.heat.units) * 1_000_000
   claim result.heating.value() == bought(plant, plant.streams, :heater)
   claim result.cooling.value() == bought(plant, plant.streams, :cooler)
-
-  // The least goes by the plant's minimum, unless heating would be below it with no flag.
-  spec usual = pinch.least(plant, minimum_gap)
-  claim if every exchanger in plant.exchangers {
-    minimum_for(exchanger, minimum_gap) >= minimum_gap
-  } {
-    identical(result.least, usual)
-  }
-
-  claim if thermal.balance(plant, minimum_gap) returns balance {
-    if spare(result.heating, usual.heating) < 0
-        and every gap in balance.gaps { not gap.is_flagged } {
-      identical(result.least, pinch.least(plant, lowest_minimum(plant, minimum_gap)))
-    } else {
-      identical(result.least, usual)
-    }
-  }
+  claim pinch.least(plant, lowest_minimum(plant, minimum_gap)) returns _
+    and identical(result.least, pinch.least(plant, lowest_minimum(plant, minimum_gap)))
 
   // Heating less its least equals cooling less its least.
   claim spare(result.heating, result.least.heating) == spare(result.cooling, result.least.cooling)
@@ -119,6 +104,23 @@ pub fn Totals.new(plant: Plant, minimum_gap: NonNegative) -> Totals {
   proof all_keep_the_lowest(plant, minimum_gap, lowest)
 
   Totals { recovered: total_recovered(plant), heating, cooling: total_duty(plant, :cooler), least }
+}
+
+// If every stream has a target, changing exchangers' heats never changes either least or the pinch.
+pub proof fn least_ignores_heats(a: Plant, b: Plant, minimum_gap: NonNegative) {
+  require identical(a.streams, b.streams), every stream in a.streams { stream.target is not none }
+  require a.exchangers.size == b.exchangers.size
+  require every id, exchanger in a.exchangers {
+    exchanger.own_minimum == b.exchangers[id].own_minimum
+  }
+
+  claim if Totals(a, minimum_gap) returns first and Totals(b, minimum_gap) returns second {
+    pinch.agree(first.least, second.least)
+  }
+
+  prove lowest_minimum(a, minimum_gap) == lowest_minimum(b, minimum_gap)
+
+  pinch.targets_settle_the_least(a, b, lowest_minimum(a, minimum_gap))
 }
 
 // The end of the report, which is also in the diagram's heading.

@@ -23,16 +23,43 @@ test "the same holds where temperatures often tie" (huddle: Huddle) {
   expect_sound_totals(huddle.description())
 }
 
-test "the same holds where every exchanger is allowed less than the plant's minimum" (
-  huddle: Huddle,
-  allowed: u8,
-) {
+fn with_lower_minimums(huddle: Huddle, allowed: u8) -> Description {
   var written = Description { ..huddle.description(), minimum_gap: 6 }
   for entry in written.listings.flat_map(listing => listing.entries) {
     written.own_minimums[entry.name] = NonNegative(allowed % 3)
   }
 
-  expect_sound_totals(written)
+  written
+}
+
+test "the same holds where every exchanger is allowed less than the plant's minimum" (
+  huddle: Huddle,
+  allowed: u8,
+) {
+  expect_sound_totals(with_lower_minimums(huddle, allowed))
+}
+
+// What's said of the leasts and the pinch, without what's recovered and bought.
+fn said_of_least(written: Description) -> List<Text> {
+  lines = Totals(plant_file.parse(written.text()).plant, written.minimum_gap).lines(written.units)
+  lines[1..].map(line => "{line.cut_text(", least ").1 else line}")
+}
+
+test "if every stream has a target, no heats change what's said of the least" (
+  huddle: Huddle,
+  allowed: u8,
+) {
+  var written = with_lower_minimums(huddle, allowed)
+  for edit listing in written.listings {
+    listing.target = listing.target else if listing.side is :hot { 0 } else { 12 }
+  }
+
+  before = said_of_least(written)
+  for edit listing in written.listings {
+    for edit entry in listing.entries { entry.heat = 0 }
+  }
+
+  expect said_of_least(written) == before
 }
 
 // The regenerator's gap is 5 °C for a heat of 1482, and 10 °C for 1387. The trim's is 33 °C.
