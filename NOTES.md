@@ -1,12 +1,7 @@
 # Notes
 
 ## Open questions
-- **Which gap should the least go by, when an exchanger's own minimum is below the plant's?** Such an
-  exchanger can go unflagged and still bring heating below the least, against rule 9. With
-  `minimum-gap 10`, a regenerator that's allowed 5 °C can leave 95 kW of heating, where the least at
-  10 °C is 190 kW. For just those plants, the least and the pinch go by the lowest `gap-for` number.
-  So they can jump when a heat changes or a last flag is cleared. They could instead always go by
-  the lowest minimum, or always by the plant's if rule 9 is given up.
+None.
 
 ## Rules that must always hold
 1. Every exchanger is on exactly one hot stream and one cold stream, and moves the same heat on both.
@@ -23,6 +18,8 @@
 9. If no exchanger is flagged, heating is never below its least.
 10. A plant gives the same answers whichever line endings it has.
 11. `--out` never replaces a plant that the program would accept.
+12. If every stream has a target, changing exchangers' heats never changes either least or the
+    pinch.
 
 ## Other rules
 - Hot streams are drawn above cold ones, each group in the order listed.

@@ -80,9 +80,11 @@ less the heat that hot streams give above T. The least heating is the largest sh
 least cooling is that, plus all that hot streams give, less all that cold ones take. The pinch is the
 highest T with the largest shortfall, and there's none if either least is 0.
 
-The minimum gap here is the plant's, with one exception. An exchanger that's allowed a smaller gap
-can bring heating below that least. If heating is below it and no exchanger is flagged, both leasts
-and the pinch go by the lowest `gap-for` number instead.
+The minimum gap here is the lowest of the plant's (after `--minimum-gap`) and all the `gap-for`
+numbers, whatever the heats and flags. So your own minimums may keep you from reaching this least. A
+plant with any `gap-for` line gets this after its pinch:
+
+    the least assumes a minimum gap of 5 °C everywhere
 
 `--report` gives text in place of the diagram. For the plant above, that's:
 
@@ -94,8 +96,8 @@ and the pinch go by the lowest `gap-for` number instead.
     cooling: 779 kW, least 342 kW
     pinch: hot 95 °C, cold 85 °C
 
-If any stream has a target, the diagram's heading has those last four lines too. Each figure is exact
-until it's shown, so the rounded ones may not quite add up.
+If any stream has a target, the diagram's heading also has all the lines from "recovered" on. Each
+figure is exact until it's shown, so the rounded ones may not quite add up.
 
 ## What's proved and what's tested
 
@@ -121,14 +123,13 @@ the results as a diagram, a report or a warning, are only tested.
   its duty brings the stream exactly there. A stream is marked as past its target just when it's hot
   and needs a heater, or cold and needs a cooler.
 - **The least.** The least heating is exactly the largest shortfall at any temperature, or 0. The
-  least cooling, the pinch and the minimum gap that they all go by are as described above, and
-  neither least is negative. One step, the program's sorting of temperatures, is checked on every
-  run and not proved. The least goes by one gap for the whole plant, so with `gap-for` lines, the
-  best that your own minimums allow may be higher or lower.
+  least cooling and the pinch are as described above, and neither least is negative. All three
+  always go by the lowest minimum. If every stream has a target, changing exchangers' heats changes
+  none of them. One step, the program's sorting of temperatures, is checked on every run and not
+  proved.
 - **Totals.** Recovered, heating and cooling are the exact sums of the exchangers, the heaters and
   the coolers. Heating less its least equals cooling less its least. If no exchanger is flagged,
-  heating is never below its least. Where a low `gap-for` would break that rule, the program keeps
-  it by lowering the least, as described above.
+  heating is never below its least.
 - **Columns.** Finding them always ends and never panics, given enough memory. Each hot stream meets
   its exchangers in the stated order from left to right, and each cold stream from right to left.
   With the bends that are chosen, no link's end could be in a column further left.

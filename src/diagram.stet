@@ -259,7 +259,7 @@ fn summary(file: PlantFile, balance: Balance, links: [Link]) -> Label {
   Label { content: parts.join(" · "), font: :note, tone: "muted" }
 }
 
-// The report's last four lines, if any stream has a target.
+// The totals that end the report, if any stream has a target.
 fn total_labels(file: PlantFile, balance: Balance) -> List<Label> {
   if file.plant.streams.all(stream => stream.target is none) { return [] }
 

@@ -280,8 +280,8 @@ test "the diagram and the report agree" (sketched: Sketch) {
   (image, text) = (draw(file, balance), report.write(file, balance))
   reported = text.lines()
   has_target = written.listings.any(listing => listing.target is not none)
-  expect heading(image)[1..].join("\n")
-    == reported.last_items(if has_target { 4 } else { 0 }).join("\n")
+  total_lines = reported[written.listings.size + file.plant.exchangers.size..]
+  expect heading(image)[1..].join("\n") == if has_target { total_lines.join("\n") } else { "" }
 
   temperatures = picture.with_class(image, "temperature")
   utilities = picture.utilities(image)

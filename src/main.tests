@@ -132,6 +132,7 @@ const dryer_report = """
   heating: 267 kW, least 210 kW
   cooling: 304 kW, least 247 kW
   pinch: hot 45 °C, cold 40 °C
+  the least assumes a minimum gap of 5 °C everywhere
 
   """
 
@@ -174,6 +175,7 @@ test "a gap that's a hair below its own minimum isn't rounded up to it" with sce
       "heating: 266.98 kW, least 209.98 kW",
       "cooling: 304 kW, least 247 kW",
       "pinch: hot 45 °C, cold 40 °C",
+      "the least assumes a minimum gap of 5 °C everywhere",
     ]
   })
 }
@@ -199,6 +201,7 @@ test "--minimum-gap overrides only the plant's minimum, which is still needed" w
       "heating: 267 kW, least 305 kW",
       "cooling: 304 kW, least 342 kW",
       "pinch: hot 50 °C, cold 40 °C",
+      "the least assumes a minimum gap of 10 °C everywhere",
     ]
 
     expect run_command("- --minimum-gap 50", input: plant).stdout
@@ -245,7 +248,16 @@ test "a comment doesn't hide the next line, whatever ends it" with scenarios {
     result = run_command("- --report", input: plant)
     expect result.stderr
       == "heatgrid: Regenerator has a gap of 33 °C, below its own minimum of 40 °C\n"
-    expect result.stdout.contains(", gap 33 °C, minimum 40 °C, too low\n")
+    expect result.stdout.lines()[2..] == [
+      "exchanger Regenerator: 950 kW, hot 95 to 45 °C, cold 12 to 62 °C, "
+        + "gap 33 °C, minimum 40 °C, too low",
+      "recovered: 950 kW",
+      "heating: 627 kW, least 190 kW",
+      "cooling: 779 kW, least 342 kW",
+      "pinch: hot 95 °C, cold 85 °C",
+      "the least assumes a minimum gap of 10 °C everywhere",
+    ]
+
     expect run_command("- --report", input: plant.replace("\n", ending)) == result
   })
 }

@@ -211,7 +211,7 @@ pub fn least(listings: [Listing], minimum_gap: Number) -> Least {
   Least { heating, cooling, pinch: (highest, highest.less(apart)) }
 }
 
-// The report's last four lines.
+// The report's lines from what's recovered on.
 pub fn totals(written: Description) -> List<Text> {
   Description { listings, minimum_gap, own_minimums, units, .. } = written
   var recovered = exact(0), heating = exact(0), cooling = exact(0)
@@ -224,14 +224,10 @@ pub fn totals(written: Description) -> List<Text> {
     if kind == "heater" { heating = heating.plus(duty) } else { cooling = cooling.plus(duty) }
   }
 
-  var best = least(listings, minimum_gap)
-  has_flag = listings.any(listing => listing.entries.any(entry => is_flagged(written, entry.name)))
-  if heating.is_under(best.heating) and not has_flag {
-    best = least(listings, own_minimums.values().min() else panic("only a gap-for line allows it"))
-  }
-
+  lowest = min(minimum_gap, own_minimums.values().min() else minimum_gap)
+  best = least(listings, lowest)
   Units { temperature: degrees, heat } = units
-  [
+  var lines: List<Text> = [
     "recovered: {recovered.heat_text()} {heat}",
     "heating: {heating.heat_text()} {heat}, least {best.heating.heat_text()} {heat}",
     "cooling: {cooling.heat_text()} {heat}, least {best.cooling.heat_text()} {heat}",
@@ -240,6 +236,13 @@ pub fn totals(written: Description) -> List<Text> {
       none => "pinch: none"
     },
   ]
+
+  if not own_minimums.is_empty() {
+    assumed = exact(lowest).text(places: 6)
+    lines.push("the least assumes a minimum gap of {assumed} {degrees} everywhere")
+  }
+
+  lines
 }
 
 pub fn report(written: Description) -> List<Text> {

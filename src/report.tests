@@ -228,6 +228,7 @@ test "a crossed exchanger shows its own minimum too" {
     heating: 0 kW, least 0 kW
     cooling: 0 kW, least 0 kW
     pinch: none
+    the least assumes a minimum gap of 5 °C everywhere
 
     """
 }

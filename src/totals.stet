@@ -4,7 +4,7 @@ part totals_proof
 import big { Integer }
 import ./fraction { Fraction, units_in_one }
 import ./pinch { Least, excess, held_at, net_need, share, shortfall_at }
-import ./plant { Exchanger, NonNegative, Plant, Side, Stop, Stream }
+import ./plant { Exchanger, NonNegative, Plant, Side, Stop, Stream, number_text }
 import ./plant_file { Units }
 import ./thermal { Balance, held_after, minimum_for }
 import ./utility { Kind, heat_text, held_at_end, lacking }
@@ -58,7 +58,13 @@ fn lowest_minimum(plant: Plant, minimum_gap: NonNegative) -> NonNegative {
   lowest
 }
 
-pub data Totals { recovered: Integer, heating: Integer, cooling: Integer, least: Least }
+pub data Totals {
+  recovered: Integer,
+  heating: Integer,
+  cooling: Integer,
+  least: Least,
+  assumed_gap: NonNegative?,  // What the least goes by, if any exchanger has a minimum of its own.
+}
 
 pub fn Totals.new(plant: Plant, minimum_gap: NonNegative) -> Totals {
   claim result.recovered.value() == plant.exchangers.sum(each => each.heat.units) * 1_000_000
@@ -66,6 +72,12 @@ pub fn Totals.new(plant: Plant, minimum_gap: NonNegative) -> Totals {
   claim result.cooling.value() == bought(plant, plant.streams, :cooler)
   claim pinch.least(plant, lowest_minimum(plant, minimum_gap)) returns _
     and identical(result.least, pinch.least(plant, lowest_minimum(plant, minimum_gap)))
+
+  claim if any exchanger in plant.exchangers { exchanger.own_minimum is not none } {
+    result.assumed_gap == lowest_minimum(plant, minimum_gap)
+  } else {
+    result.assumed_gap is none
+  }
 
   // Heating less its least equals cooling less its least.
   claim spare(result.heating, result.least.heating) == spare(result.cooling, result.least.cooling)
@@ -78,20 +90,8 @@ pub fn Totals.new(plant: Plant, minimum_gap: NonNegative) -> Totals {
     }
   }
 
-  heating = total_duty(plant, :heater)
-  var least = pinch.least(plant, minimum_gap)
-  proof heaters_cover_the_least(plant, minimum_gap, least.heating)
-
-  // An exchanger that's allowed a smaller gap can beat that least and not be flagged. Then it's no
-  // least at all, but the one for the lowest minimum still is.
   lowest = lowest_minimum(plant, minimum_gap)
-  if lowest < minimum_gap
-      and Fraction.whole(heating).is_below(least.heating)
-      and thermal.balance(plant, minimum_gap).gaps.all(gap => not gap.is_flagged) {
-    least = pinch.least(plant, lowest)
-    proof heaters_cover_the_least(plant, lowest, least.heating)
-  }
-
+  least = pinch.least(plant, lowest)
   proof heat_is_conserved(plant)
   prove if thermal.balance(plant, minimum_gap) returns balance {
     if every gap in balance.gaps { not gap.is_flagged } {
@@ -102,8 +102,16 @@ pub fn Totals.new(plant: Plant, minimum_gap: NonNegative) -> Totals {
   }
 
   proof all_keep_the_lowest(plant, minimum_gap, lowest)
+  proof heaters_cover_the_least(plant, lowest, least.heating)
 
-  Totals { recovered: total_recovered(plant), heating, cooling: total_duty(plant, :cooler), least }
+  has_own_minimum = plant.exchangers.any(exchanger => exchanger.own_minimum is not none)
+  Totals {
+    recovered: total_recovered(plant),
+    heating: total_duty(plant, :heater),
+    cooling: total_duty(plant, :cooler),
+    least,
+    assumed_gap: if has_own_minimum { lowest } else { none },
+  }
 }
 
 // If every stream has a target, changing exchangers' heats never changes either least or the pinch.
@@ -127,10 +135,16 @@ pub proof fn least_ignores_heats(a: Plant, b: Plant, minimum_gap: NonNegative) {
 pub fn Totals.lines(self, units: Units) -> List<Text> {
   Units { temperature: degrees, heat } = units
   place = @least.pinch.map(at => "hot {at.hot.text()} {degrees}, cold {at.cold.text()} {degrees}")
-  [
+  var lines: List<Text> = [
     "recovered: {heat_text(Fraction.whole(@recovered), heat)}",
     "heating: {heat_text(Fraction.whole(@heating), heat)}, least {heat_text(@least.heating, heat)}",
     "cooling: {heat_text(Fraction.whole(@cooling), heat)}, least {heat_text(@least.cooling, heat)}",
     "pinch: {place else "none"}",
   ]
+
+  if @assumed_gap is some(gap) {
+    lines.push("the least assumes a minimum gap of {number_text(gap)} {degrees} everywhere")
+  }
+
+  lines
 }

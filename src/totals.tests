@@ -85,24 +85,28 @@ fn least_lines(heat: NonNegative, gap_lines: Str) -> List<Text> {
   copy Totals(file.plant, 10).lines(file.units)[1..]
 }
 
-test "if a plant would beat its least with no flag, the least goes by its lowest minimum" {
+test "the least goes by the lowest minimum, whichever exchanger has it" {
   expect least_lines(1482, "gap-for Regenerator 5\ngap-for Trim 30") == [
     "heating: 95 kW, least 95 kW",
     "cooling: 247 kW, least 247 kW",
     "pinch: hot 95 °C, cold 90 °C",
+    "the least assumes a minimum gap of 5 °C everywhere",
   ]
   expect least_lines(1482, "gap-for Regenerator 5\ngap-for Trim 3")[0]
     == "heating: 95 kW, least 57 kW"
   expect least_lines(1387.000001, "gap-for Regenerator 5")[0] == "heating: 190 kW, least 95 kW"
 }
 
-test "in any other plant, the least goes by the plant's minimum" {
-  expect least_lines(1387, "gap-for Regenerator 5") == [
+test "a flag doesn't change the gap that the least goes by" {
+  flagging = each("gap-for Regenerator 5.000001", "gap-for Regenerator 5\ngap-for Trim 34")
+  expect least_lines(1482, flagging)[0] == "heating: 95 kW, least 95 kW"
+}
+
+test "the plant's minimum counts, even if every exchanger has a higher one" {
+  expect least_lines(1387, "gap-for Regenerator 40\ngap-for Trim 30") == [
     "heating: 190 kW, least 190 kW",
     "cooling: 342 kW, least 342 kW",
     "pinch: hot 95 °C, cold 85 °C",
+    "the least assumes a minimum gap of 10 °C everywhere",
   ]
-
-  flagging = each("gap-for Regenerator 5.000001", "gap-for Regenerator 5\ngap-for Trim 34")
-  expect least_lines(1482, flagging)[0] == "heating: 95 kW, least 190 kW"
 }

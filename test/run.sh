@@ -71,18 +71,19 @@ expect_text out 'heating: 14000 kW, least 31500 kW'
 expect_text out 'cooling: 0 kW, least 17500 kW'
 expect_text out 'pinch: hot 210 °C, cold 10 °C'
 
-# The same plant again, with a minimum of its own for every exchanger. Nothing is flagged, so the
-# least can't stay above the heating.
+# The same plant again, with a minimum of its own for every exchanger. The least goes by the lowest,
+# with or without a flag.
 awk 'BEGIN { for (id = 0; id < 2000; id++) printf "gap-for E%d 0.5\n", id }' > own.txt
 cat targets.txt >> own.txt
 expect_exit 0 "$PROGRAM" own.txt
 expect_text out ' · none below the minimum gap, by default 200 °C<'
 expect_text out '>heating: 14000 kW, least 14000 kW<'
+expect_text out '>the least assumes a minimum gap of 0.5 °C everywhere<'
 [ "$(grep -c ', minimum 0.5 °C<' out)" = 2000 ]
 
 sed 's/^gap-for E1999 .*/gap-for E1999 150/' own.txt > strict.txt
 expect_exit 0 "$PROGRAM" strict.txt --report
-expect_text out 'heating: 14000 kW, least 31500 kW'
+expect_text out 'heating: 14000 kW, least 14000 kW'
 [ "$(grep -c 'has a gap of' err)" = 1 ]
 expect_text err 'below its own minimum of 150 °C'
 
