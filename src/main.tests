@@ -294,6 +294,25 @@ test "the least's gap is shown exactly, and is --minimum-gap's if that's lower" 
   })
 }
 
+test "a least that rests on a stream with no target says so" with scenarios {
+  plant = pasteurizer().replace("  target 4\n", "")
+  caveat = "the least counts only heat already exchanged on 1 stream with no target"
+  with_tool(() => {
+    expect run_command("- --report", input: plant).stdout == """
+      hot Pasteurized juice: 95 to 45 °C
+      cold Fresh juice: 12 to 95 °C, heater 627 kW
+      exchanger Regenerator: 950 kW, hot 95 to 45 °C, cold 12 to 62 °C, gap 33 °C
+      recovered: 950 kW
+      heating: 627 kW, least 627 kW
+      cooling: 0 kW, least 0 kW
+      pinch: none
+      {caveat}
+
+      """
+    expect run_command("-", input: plant).stdout.contains(">{caveat}<")
+  })
+}
+
 test "--out saves what would have been printed" with scenarios {
   with_tool(() => {
     printed = run_command("plant.txt")
