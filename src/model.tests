@@ -242,6 +242,13 @@ pub fn totals(written: Description) -> List<Text> {
     lines.push("the least assumes a minimum gap of {assumed} {degrees} everywhere")
   }
 
+  match listings.filter(listing => listing.target is none).size {
+    0 => {}
+    1 => lines.push("the least counts only heat already exchanged on 1 stream with no target")
+    count =>
+      lines.push("the least counts only heat already exchanged on {count} streams with no target")
+  }
+
   lines
 }
 

@@ -45,6 +45,14 @@ fn said_of_least(written: Description) -> List<Text> {
   lines[1..].map(line => "{line.cut_text(", least ").1 else line}")
 }
 
+fn with_no_heats(take written: Description) -> Description {
+  for edit listing in written.listings {
+    for edit entry in listing.entries { entry.heat = 0 }
+  }
+
+  written
+}
+
 test "if every stream has a target, no heats change what's said of the least" (
   huddle: Huddle,
   allowed: u8,
@@ -54,12 +62,13 @@ test "if every stream has a target, no heats change what's said of the least" (
     listing.target = listing.target else if listing.side is :hot { 0 } else { 12 }
   }
 
-  before = said_of_least(written)
-  for edit listing in written.listings {
-    for edit entry in listing.entries { entry.heat = 0 }
-  }
+  expect said_of_least(with_no_heats(written)) == said_of_least(written)
+}
 
-  expect said_of_least(written) == before
+test "a least that other heats would change never goes without its caveat" (huddle: Huddle) {
+  said = said_of_least(huddle.description())
+  expect said == said_of_least(with_no_heats(huddle.description()))
+    or said[said.size - 1].starts_with("the least counts only heat already exchanged")
 }
 
 // The regenerator's gap is 5 °C for a heat of 1482, and 10 °C for 1387. The trim's is 33 °C.
