@@ -47,6 +47,7 @@ None.
   Those warnings follow the flags, in the diagram's order.
 - If several temperatures have the largest shortfall, the pinch is the highest. There's none if
   either least is exactly 0.
+- The count of streams with no target is written like the heading's counts, as in "1,200 streams".
 - The report lists streams in the diagram's order, and exchangers as the hot streams list them.
 - Heat per degree has to be above 0. An exchanger's heat and the minimum gap may be 0, but not less.
 - A number with more than 6 decimal places, or beyond about 9.2 trillion, is refused, never rounded.

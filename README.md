@@ -86,6 +86,12 @@ plant with any `gap-for` line gets this after its pinch:
 
     the least assumes a minimum gap of 5 °C everywhere
 
+Nothing says how far a stream with no target may go, so the least counts only the heat that its
+exchangers already move. You may be able to save more than it shows. If any stream has no target,
+even one with no exchangers, this comes last:
+
+    the least counts only heat already exchanged on 1 stream with no target
+
 `--report` gives text in place of the diagram. For the plant above, that's:
 
     hot Pasteurized juice: 95 to 4 °C, cooler 779 kW

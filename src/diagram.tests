@@ -270,6 +270,14 @@ test "the heading has the totals if any stream has a target, even one that it's 
     "heating: 0 kW, least 0 kW",
     "cooling: 0 kW, least 0 kW",
     "pinch: none",
+    "the least counts only heat already exchanged on 1 stream with no target",
+  ]
+
+  expect heading(drawn("{streams}gap-for E 2.125")).size == 1
+  expect heading(drawn("{streams}gap-for E 2.125\ntarget 15"))[4..] == [
+    "pinch: none",
+    "the least assumes a minimum gap of 2.125 °C everywhere",
+    "the least counts only heat already exchanged on 1 stream with no target",
   ]
 }
 

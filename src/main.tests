@@ -133,6 +133,7 @@ const dryer_report = """
   cooling: 304 kW, least 247 kW
   pinch: hot 45 °C, cold 40 °C
   the least assumes a minimum gap of 5 °C everywhere
+  the least counts only heat already exchanged on 1 stream with no target
 
   """
 
@@ -176,6 +177,7 @@ test "a gap that's a hair below its own minimum isn't rounded up to it" with sce
       "cooling: 304 kW, least 247 kW",
       "pinch: hot 45 °C, cold 40 °C",
       "the least assumes a minimum gap of 5 °C everywhere",
+      "the least counts only heat already exchanged on 1 stream with no target",
     ]
   })
 }
@@ -202,6 +204,7 @@ test "--minimum-gap overrides only the plant's minimum, which is still needed" w
       "cooling: 304 kW, least 342 kW",
       "pinch: hot 50 °C, cold 40 °C",
       "the least assumes a minimum gap of 10 °C everywhere",
+      "the least counts only heat already exchanged on 1 stream with no target",
     ]
 
     expect run_command("- --minimum-gap 50", input: plant).stdout

@@ -155,6 +155,7 @@ test "a stream without a target ends where its exchangers leave it" {
     heating: 130 MBH, least 175 MBH
     cooling: 50 MBH, least 95 MBH
     pinch: hot 35 °F, cold 25 °F
+    the least counts only heat already exchanged on 1 stream with no target
 
     """
 }
@@ -179,6 +180,7 @@ test "a plant without targets has a report too" {
     heating: 0 kW, least 40.13 kW
     cooling: 0 kW, least 40.13 kW
     pinch: hot 80 °C, cold 75 °C
+    the least counts only heat already exchanged on 2 streams with no target
 
     """
 }
@@ -229,6 +231,7 @@ test "a crossed exchanger shows its own minimum too" {
     cooling: 0 kW, least 0 kW
     pinch: none
     the least assumes a minimum gap of 5 °C everywhere
+    the least counts only heat already exchanged on 3 streams with no target
 
     """
 }

@@ -64,6 +64,7 @@ pub data Totals {
   cooling: Integer,
   least: Least,
   assumed_gap: NonNegative?,  // What the least goes by, if any exchanger has a minimum of its own.
+  streams_without_target: Size,
 }
 
 pub fn Totals.new(plant: Plant, minimum_gap: NonNegative) -> Totals {
@@ -111,6 +112,7 @@ pub fn Totals.new(plant: Plant, minimum_gap: NonNegative) -> Totals {
     cooling: total_duty(plant, :cooler),
     least,
     assumed_gap: if has_own_minimum { lowest } else { none },
+    streams_without_target: plant.streams.count(stream => stream.target is none),
   }
 }
 
@@ -144,6 +146,11 @@ pub fn Totals.lines(self, units: Units) -> List<Text> {
 
   if @assumed_gap is some(gap) {
     lines.push("the least assumes a minimum gap of {number_text(gap)} {degrees} everywhere")
+  }
+
+  if @streams_without_target > 0 {
+    streams = @streams_without_target.with_noun("stream", "streams")
+    lines.push("the least counts only heat already exchanged on {streams} with no target")
   }
 
   lines

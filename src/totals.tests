@@ -100,6 +100,7 @@ test "the least goes by the lowest minimum, whichever exchanger has it" {
     "cooling: 247 kW, least 247 kW",
     "pinch: hot 95 °C, cold 90 °C",
     "the least assumes a minimum gap of 5 °C everywhere",
+    "the least counts only heat already exchanged on 1 stream with no target",
   ]
   expect least_lines(1482, "gap-for Regenerator 5\ngap-for Trim 3")[0]
     == "heating: 95 kW, least 57 kW"
@@ -117,5 +118,6 @@ test "the plant's minimum counts, even if every exchanger has a higher one" {
     "cooling: 342 kW, least 342 kW",
     "pinch: hot 95 °C, cold 85 °C",
     "the least assumes a minimum gap of 10 °C everywhere",
+    "the least counts only heat already exchanged on 1 stream with no target",
   ]
 }
