@@ -316,6 +316,43 @@ test "a least that rests on a stream with no target says so" with scenarios {
   })
 }
 
+// "Regenerator" has a gap of 5 °C, where the plant's minimum is 10.
+fn two_regenerators() -> Text {
+  pasteurizer(1482)
+    + "hot Rinse\nstart 30\nper-degree 1\nexchanger Regenerator 2 1\n"
+    + "cold Brine\nstart 0\nper-degree 1\nexchanger Regenerator 2 1\n"
+}
+
+test "a gap-for line with its number forgotten doesn't clear another's flag" with scenarios {
+  plant = "# one\r\n# two\r# three\ngap-for Regenerator 2\n{two_regenerators()}"
+  with_tool(() => {
+    expect run_command("- --report", input: plant)
+      == refused(1, "line 4: Regenerator 2 is an exchanger's name, so the number is missing")
+  })
+}
+
+test "a number that would complete a name can be written another way" with scenarios {
+  stdout = """
+    hot Pasteurized juice: 95 to 4 °C, cooler 247 kW
+    hot Rinse: 30 to 29 °C
+    cold Fresh juice: 12 to 95 °C, heater 95 kW
+    cold Brine: 0 to 1 °C
+    exchanger Regenerator: 1482 kW, hot 95 to 17 °C, cold 12 to 90 °C, gap 5 °C, minimum 2 °C
+    exchanger Regenerator 2: 1 kW, hot 30 to 29 °C, cold 0 to 1 °C, gap 29 °C
+    recovered: 1483 kW
+    heating: 95 kW, least 38 kW
+    cooling: 247 kW, least 190 kW
+    pinch: hot 95 °C, cold 93 °C
+    the least assumes a minimum gap of 2 °C everywhere
+    the least counts only heat already exchanged on 2 streams with no target
+
+    """
+  with_tool(() => {
+    expect run_command("- --report", input: "{two_regenerators()}gap-for Regenerator 2.0\n")
+      == CommandResult { stdout }
+  })
+}
+
 test "--out saves what would have been printed" with scenarios {
   with_tool(() => {
     printed = run_command("plant.txt")
