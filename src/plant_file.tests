@@ -120,6 +120,44 @@ test "a gap-for line's number is read like an exchanger's heat" {
     == "2: write the minimum gap with no space between its digits, and a plain space before it"
 }
 
+// Few enough words that one name is often another with a number after it.
+table Word | content: Str {
+  letter   | "E"
+  whole    | "2"
+  decimal  | "2.0"
+  negative | "-1"
+}
+
+test "a number that's left off any gap-for line is missed at that line, whatever the names" (
+  first: Word,
+  additions: List<(u8, Word)>,
+  places: [u8; 6],
+) {
+  var names: List<Text> = [first.content]
+  for (pick, word) in additions.first_items(places.size - 1) {
+    names.push_unique("{names[Int(pick) % names.size]} {word.content}")
+  }
+
+  var lines = List<Text>()
+  for side in Side.all {
+    lines.extend(["{side.name} A", "start 1", "per-degree 1"])
+    lines.append(names.map(name => "exchanger {name} 2"))
+  }
+
+  for index, name in names {
+    lines.insert(Int(places[index]) % (lines.size + 1), "gap-for {name} 2.00")
+  }
+
+  expect parse(lines.join("\n")).plant.exchangers.all(exchanger => exchanger.own_minimum == 2)
+  for name in names {
+    above = lines.find("gap-for {name} 2.00") else panic("it was inserted")
+    var slipped = copy lines
+    slipped[above] = "gap-for {name.replace(" ", " \t")}"
+    expect refusal(slipped.join("\n"))
+      == "{above + 1}: {name} is an exchanger's name, so the number is missing"
+  }
+}
+
 test "a number that's out of range is refused" {
   expect refusal("minimum-gap -1") == "1: the gap can't be negative"
   expect refusal("hot A\nper-degree 0") == "2: the heat per degree has to be above 0"
