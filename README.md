@@ -65,6 +65,10 @@ can go anywhere in the file, and doesn't end a stream's lines. A name that's no 
 second line for the same exchanger, or a number that's missing or negative is a mistake. The plant
 still needs its minimum, and `--minimum-gap` doesn't override a `gap-for` line.
 
+If all the words after `gap-for` are an exchanger's name, the number counts as missing. So with
+exchangers "Regenerator" and "Regenerator 2", `gap-for Regenerator 2` is a mistake. If you do mean
+2 °C for "Regenerator", write `gap-for Regenerator 2.0`.
+
 The diagram and the report give such an exchanger's minimum after its gap, flagged or not:
 
     gap 28 °C, minimum 30 °C, too low
@@ -152,9 +156,10 @@ the results as a diagram, a report or a warning, are only tested.
 
 **Only tested:**
 - Reading the file and the options, the messages and the warnings, and saving what's written. That
-  includes refusing a second `gap-for` line for an exchanger, and keeping a plant with mistakes from
-  being replaced.
-- Writing the report, and that the diagram agrees with it. Tests compare both with an exact model.
+  includes the line endings, refusing a `gap-for` line that's a repeat or has no number, and keeping
+  a plant with mistakes from being replaced.
+- Writing the report, with its two lines about the least, and that the diagram agrees with it. Tests
+  compare both with an exact model.
 - That plants of up to 8 exchangers get the fewest bends possible. A large, tangled plant may get
   more than the fewest, and the time that it takes has no proved limit.
 - Writing the SVG, with each name, number and flag at its proved position. Tests draw plants with

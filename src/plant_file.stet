@@ -24,6 +24,7 @@ data OpenStream {
 }
 
 data Reader {
+  exchanger_names: Set<Text>,
   title: Text? = none,
   units: Units? = none,
   minimum_gap: NonNegative? = none,
@@ -32,7 +33,13 @@ data Reader {
 }
 
 // A line that isn't blank or a comment. `values` are the words after the first.
-data Line { number: Int, text: Str, keyword: Str, values: [Str] }
+data Line { number: Int, text: Str, keyword: Str, values: List<Str> }
+
+fn Line.read(number: Int, text: Str) -> Line? {
+  words = unicode.words(text)
+  if words.is_empty() or words[0].starts_with("#") { return none }
+  Line { number, text, keyword: words[0], values: words[1..] }
+}
 
 fn Line.mistake(self, message: Str) -> Mistake { Mistake { line: @number, message } }
 
@@ -114,6 +121,11 @@ fn Reader.read_line(edit self, line: Line) {
       set_once(edit @minimum_gap, gap, line)
     }
     "gap-for" => {
+      all_words = line.values.join(" ")
+      if @exchanger_names.has(all_words) {
+        fail line.mistake("{all_words} is an exchanger's name, so the number is missing")
+      }
+
       (name, gap) = line.name_and("minimum gap")
       if @own_minimums.get(name) is some(earlier) {
         fail line.mistake("{name} already has a minimum gap, at line {earlier.line}")
@@ -167,17 +179,30 @@ pub fn looks_like_a_plant(text: Str) -> Bool {
   split_lines(text).any(line => unicode.words(line).first() == "per-degree")
 }
 
+// These are found first, since a gap-for line may come before its exchanger. A faulty line is
+// passed over here, and reported in its turn.
+fn exchanger_names(lines: [Str]) -> Set<Text> {
+  var names = Set<Text>()
+  for index, text in lines {
+    line = Line.read(index + 1, text) else continue
+    if line.keyword != "exchanger" { continue }
+    entry = line.entry() catch _ { continue }
+    names.add(entry.name)
+  }
+
+  names
+}
+
 pub fn parse(text: Str) -> PlantFile {
   claim if succeeds { looks_like_a_plant(text) }
 
-  var reader = Reader {}
-  for index, line in split_lines(text) {
+  lines = split_lines(text)
+  var reader = Reader { exchanger_names: exchanger_names(lines) }
+  for index, line_text in lines {
     invariant looks_like_a_plant(text)
       or every stream in reader.streams { stream.per_degree is none }
 
-    words = unicode.words(line)
-    if words.is_empty() or words[0].starts_with("#") { continue }
-    reader.read_line(Line { number: index + 1, text: line, keyword: words[0], values: words[1..] })
+    if Line.read(index + 1, line_text) is some(line) { reader.read_line(line) }
   }
 
   if reader.streams.is_empty() { fail Mistake { line: 1, message: "no streams are listed" } }

@@ -105,7 +105,9 @@ fn gap_refusal(lines: Str) -> Text { refusal("\n{lines}\n{two_exchangers.join("\
 
 test "a gap-for line has to name an exchanger that no earlier one names" {
   name = each("e 1", "E", "A")
-  expect gap_refusal("gap-for {name} 2") == "2: no exchanger is named {name}"
+  expect gap_refusal("gap-for {name} 3") == "2: no exchanger is named {name}"
+  expect gap_refusal("gap-for E 2") == "2: E 2 is an exchanger's name, so the number is missing"
+  expect gap_refusal("gap-for e 2") == "2: no exchanger is named e"
   expect gap_refusal("gap-for E 1 30\ngap-for E 2 30") == "accepted"
   expect gap_refusal("gap-for E 1 30\ngap-for E  1 {each(30, 5)}")
     == "3: E 1 already has a minimum gap, at line 2"
@@ -156,6 +158,10 @@ test "a number that's left off any gap-for line is missed at that line, whatever
     expect refusal(slipped.join("\n"))
       == "{above + 1}: {name} is an exchanger's name, so the number is missing"
   }
+}
+
+test "a faulty exchanger line isn't blamed on a gap-for line above it" {
+  expect refusal("gap-for E 5\nhot A\nexchanger E 5 kW").starts_with("3: kW isn't a number")
 }
 
 test "a number that's out of range is refused" {
