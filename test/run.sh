@@ -87,6 +87,14 @@ expect_text out 'heating: 14000 kW, least 14000 kW'
 [ "$(grep -c 'has a gap of' err)" = 1 ]
 expect_text err 'below its own minimum of 150 °C'
 
+# With lines that end in CR, its report is the same. That replaces its diagram, but not the plant.
+mv out report.txt
+tr '\n' '\r' < strict.txt > cr.txt
+expect_exit 2 "$PROGRAM" plant.txt --out cr.txt
+expect_exit 0 "$PROGRAM" cr.txt --out saved
+expect_exit 0 "$PROGRAM" cr.txt --report --out saved
+cmp report.txt saved
+
 expect_exit 2 "$PROGRAM" missing
 expect_text err 'no such file or folder'
 
