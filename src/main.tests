@@ -1,7 +1,7 @@
 // These tests run the real main on a simulated machine.
 import server/scenarios { CommandResult, check_all_or_nothing, read_file, run_command, write_file }
 import ./plant { number_text }
-import ./samples
+import ./samples { dryer_with, pasteurizer, two_regenerators }
 import ./sketch { Editor, Sketch }
 
 fn with_tool(scene: fn()) {
@@ -89,36 +89,6 @@ test "streams that are past their targets are listed after the flags" with scena
       "heatgrid: cold stream CIP water is past its target, and needs a cooler of 120 kW",
     ]
   })
-}
-
-const dryer = """
-  minimum-gap 5
-  hot Juice
-    start 95
-    target 4
-    per-degree 19
-    exchanger Regenerator 1425
-  hot Dryer exhaust
-    start 110
-    per-degree 14
-    exchanger Boiler economizer 210
-  cold Feed
-    start 12
-    target 95
-    per-degree 19
-    exchanger Regenerator 1425
-  cold Boiler feed
-    start 40
-    target 105
-    per-degree 5
-    exchanger Boiler economizer 210
-  """
-
-// That plant, with one more line at this line number.
-fn dryer_with(number: Int, line: Str) -> Text {
-  var lines = dryer.lines().map(each => "{each}")
-  lines.insert(number - 1, line)
-  lines.join("\n")
 }
 
 const dryer_report = """
@@ -226,24 +196,6 @@ test "a wrong gap-for line is refused, by its number" with scenarios {
   })
 }
 
-// The plant in README.md, with this heat in its regenerator.
-fn pasteurizer(heat: NonNegative = 950) -> Text {
-  """
-    minimum-gap 10
-    hot Pasteurized juice
-      start 95
-      target 4
-      per-degree 19
-      exchanger Regenerator {heat}
-    cold Fresh juice
-      start 12
-      target 95
-      per-degree 19
-      exchanger Regenerator {heat}
-
-    """
-}
-
 test "a comment doesn't hide the next line, whatever ends it" with scenarios {
   ending = each("\r", "\u{b}", "\u{c}", "\u{85}", "\u{2028}", "\u{2029}")
   plant = "{pasteurizer()}# gas{ending}gap-for Regenerator 40\n"
@@ -314,13 +266,6 @@ test "a least that rests on a stream with no target says so" with scenarios {
       """
     expect run_command("-", input: plant).stdout.contains(">{caveat}<")
   })
-}
-
-// "Regenerator" has a gap of 5 °C, where the plant's minimum is 10.
-fn two_regenerators() -> Text {
-  pasteurizer(1482)
-    + "hot Rinse\nstart 30\nper-degree 1\nexchanger Regenerator 2 1\n"
-    + "cold Brine\nstart 0\nper-degree 1\nexchanger Regenerator 2 1\n"
 }
 
 test "a gap-for line with its number forgotten doesn't clear another's flag" with scenarios {

@@ -1,5 +1,6 @@
 import ./model
 import ./plant { NonNegative }
+import ./samples
 import ./sketch { Description, Huddle, Sketch }
 
 fn reported(text: Str, minimum_gap: NonNegative? = none) -> Text {
@@ -8,20 +9,7 @@ fn reported(text: Str, minimum_gap: NonNegative? = none) -> Text {
 }
 
 test "a report has the streams, the exchangers and the totals" {
-  plant = """
-    minimum-gap 10
-    hot Pasteurized juice
-      start 95
-      target 4
-      per-degree 19
-      exchanger Regenerator 950
-    cold Fresh juice
-      start 12
-      target 95
-      per-degree 19
-      exchanger Regenerator 950
-    """
-  expect reported(plant) == """
+  expect reported(samples.pasteurizer()) == """
     hot Pasteurized juice: 95 to 4 °C, cooler 779 kW
     cold Fresh juice: 12 to 95 °C, heater 627 kW
     exchanger Regenerator: 950 kW, hot 95 to 45 °C, cold 12 to 62 °C, gap 33 °C

@@ -7,6 +7,62 @@ pub const targets_text: Str = embed "../examples/targets.txt"
 
 pub fn orange_juice() -> Plant { plant_file.parse(orange_juice_text).plant }
 
+// The plant in README.md, with this heat in its regenerator.
+pub fn pasteurizer(heat: NonNegative = 950) -> Text {
+  """
+    minimum-gap 10
+    hot Pasteurized juice
+      start 95
+      target 4
+      per-degree 19
+      exchanger Regenerator {heat}
+    cold Fresh juice
+      start 12
+      target 95
+      per-degree 19
+      exchanger Regenerator {heat}
+
+    """
+}
+
+// "Regenerator" has a gap of 5 °C, where the plant's minimum is 10.
+pub fn two_regenerators() -> Text {
+  pasteurizer(1482)
+    + "hot Rinse\nstart 30\nper-degree 1\nexchanger Regenerator 2 1\n"
+    + "cold Brine\nstart 0\nper-degree 1\nexchanger Regenerator 2 1\n"
+}
+
+// The regenerator's gap is 8 °C, and the economizer's is 28 °C.
+const dryer = """
+  minimum-gap 5
+  hot Juice
+    start 95
+    target 4
+    per-degree 19
+    exchanger Regenerator 1425
+  hot Dryer exhaust
+    start 110
+    per-degree 14
+    exchanger Boiler economizer 210
+  cold Feed
+    start 12
+    target 95
+    per-degree 19
+    exchanger Regenerator 1425
+  cold Boiler feed
+    start 40
+    target 105
+    per-degree 5
+    exchanger Boiler economizer 210
+  """
+
+// That plant, with one more line at this line number.
+pub fn dryer_with(number: Int, line: Str) -> Text {
+  var lines = dryer.lines().map(each => "{each}")
+  lines.insert(number - 1, line)
+  lines.join("\n")
+}
+
 // Two streams and one exchanger. Each stream is given as its start and its heat per degree.
 pub fn pair(hot: (Number, Positive), cold: (Number, Positive), heat: NonNegative) -> Plant {
   entries: List<Entry> = [Entry { name: "E", heat, line: 1 }]

@@ -1,4 +1,5 @@
 import ./model
+import ./samples
 import ./sketch { Description, Huddle, Sketch }
 import ./thermal
 
@@ -71,26 +72,12 @@ test "a least that other heats would change never goes without its caveat" (hudd
     or said[said.size - 1].starts_with("the least counts only heat already exchanged")
 }
 
-// The regenerator's gap is 5 °C for a heat of 1482, and 10 °C for 1387. The trim's is 33 °C.
+// The pasteurizer, with a second exchanger "Trim" that moves no heat. The regenerator's gap is 5 °C
+// for a heat of 1482, and 10 °C for 1387. The trim's is 33 °C.
 fn least_lines(heat: NonNegative, gap_lines: Str) -> List<Text> {
-  file = plant_file.parse("""
-    {gap_lines}
-    hot Juice
-      start 95
-      target 4
-      per-degree 19
-      exchanger Trim 0
-      exchanger Regenerator {heat}
-    cold Feed
-      start 12
-      target 95
-      per-degree 19
-      exchanger Regenerator {heat}
-    cold Spare
-      start 62
-      per-degree 1
-      exchanger Trim 0
-    """)
+  trim = "exchanger Trim 0\n"
+  juices = samples.pasteurizer(heat).replace("target 4\n", "target 4\n{trim}")
+  file = plant_file.parse("{gap_lines}\n{juices}cold Spare\nstart 62\nper-degree 1\n{trim}")
   copy Totals(file.plant, 10).lines(file.units)[1..]
 }
 
