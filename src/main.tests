@@ -1,14 +1,13 @@
 // These tests run the real main on a simulated machine.
-import server/scenarios { CommandResult, check_all_or_nothing, read_file, run_command, write_file }
+import server/scenarios { CommandResult, run_command }
 import ./plant { number_text }
 import ./samples { dryer_with, pasteurizer, two_regenerators }
-import ./sketch { Editor, Sketch }
 
-fn with_tool(scene: fn()) {
+pub fn with_tool(scene: fn()) {
   scenarios.run(main, autostart: false, files: [("plant.txt", samples.orange_juice_text)], scene)
 }
 
-fn refused(exit_code: Int, message: Str) -> CommandResult {
+pub fn refused(exit_code: Int, message: Str) -> CommandResult {
   CommandResult { exit_code, stderr: "heatgrid: {message}\n" }
 }
 
@@ -295,119 +294,5 @@ test "a number that would complete a name can be written another way" with scena
   with_tool(() => {
     expect run_command("- --report", input: "{two_regenerators()}gap-for Regenerator 2.0\n")
       == CommandResult { stdout }
-  })
-}
-
-test "--out saves what would have been printed" with scenarios {
-  with_tool(() => {
-    printed = run_command("plant.txt")
-    expect run_command("plant.txt -o grid.svg") == CommandResult { stderr: printed.stderr }
-    expect read_file("grid.svg") == printed.stdout
-    expect run_command("plant.txt -o missing/grid.svg").exit_code == 3
-  })
-}
-
-test "--report has the diagram's --out, warnings and exit codes" with scenarios {
-  with_tool(() => {
-    printed = run_command("plant.txt --report")
-    expect printed.exit_code == 0 and printed.stderr == run_command("plant.txt").stderr
-    expect printed.stdout.starts_with("hot Pasteurized juice: 95 to 4 °C\n")
-    expect run_command("plant.txt --report -o out.txt") == CommandResult { stderr: printed.stderr }
-    expect read_file("out.txt") == printed.stdout
-    expect run_command("plant.txt --report -o missing/out.txt").exit_code == 3
-    expect run_command("plant.txt --report -o plant.txt")
-      == refused(2, "--out would overwrite the plant")
-    expect run_command("- --report", input: "cold A\ntarget 9\nstart 2\nper-degree 3\ntarget 9")
-      == refused(1, "line 5: target is given twice")
-  })
-}
-
-test "neither the plant nor an earlier diagram is lost by a mistake" with scenarios {
-  with_tool(() => {
-    expect run_command("plant.txt -o ./plant.txt") == refused(2, "--out would overwrite the plant")
-    expect read_file("plant.txt") == samples.orange_juice_text
-
-    write_file("grid.svg", "earlier")
-    expect run_command("- -o grid.svg", input: "hot").exit_code == 1
-    expect read_file("grid.svg") == "earlier"
-  })
-}
-
-test "a plant that's piped in isn't replaced by its diagram" with scenarios {
-  with_tool(() => {
-    expect run_command("- -o plant.txt", input: samples.orange_juice_text)
-      == refused(2, "--out would overwrite a plant")
-    expect read_file("plant.txt") == samples.orange_juice_text
-  })
-}
-
-test "another plant isn't replaced, as by --out *.txt" with scenarios {
-  other = "{pasteurizer(1387)}gap-for Regenerator 5\n"
-  with_tool(() => {
-    write_file("other.txt", other)
-    expect run_command("--out other.txt plant.txt") == refused(2, "--out would overwrite a plant")
-    expect read_file("other.txt") == other
-  })
-}
-
-test "a plant that's changed on its way through a pipe isn't replaced" with scenarios {
-  with_tool(() => {
-    write_file("p.txt", pasteurizer())
-    expect run_command("- --out p.txt", input: "{pasteurizer()}gap-for Regenerator 5\n")
-      == refused(2, "--out would overwrite a plant")
-    expect read_file("p.txt") == pasteurizer()
-  })
-}
-
-test "a plant with mistakes isn't replaced, if it has a per-degree line" with scenarios {
-  draft = each(
-    "# unfinished\rhot Juice\r  per-degree 19\r",
-    "\u{feff}per-degree",
-    "warm Juice\n\u{a0}\tper-degree\u{3000}a lot",
-  )
-  with_tool(() => {
-    write_file("draft.txt", draft)
-    expect run_command("- --report --out draft.txt", input: pasteurizer())
-      == refused(2, "--out would overwrite a plant")
-    expect read_file("draft.txt") == draft
-  })
-}
-
-test "a file is replaced if it has no per-degree line, or isn't in UTF-8" with scenarios {
-  contents = each(
-    concat([""]),
-    concat(["# per-degree 19\nheat per-degree 19\nper-degrees 19\nPer-degree 19\n"]),
-    concat(["per-degree 19\n", [0xff]]),
-  )
-  with_tool(() => {
-    write_file("out", contents)
-    expect run_command("plant.txt -o out").exit_code == 0
-    expect read_file("out") == run_command("plant.txt").stdout
-  })
-}
-
-test "any plant is kept, and its diagram and its report are replaced" (
-  sketched: Sketch,
-  editor: Editor,
-) with scenarios {
-  plant = editor.saved(sketched.description().text())
-  with_tool(() => {
-    write_file("any.txt", plant)
-    for options in ["", "--report"] {
-      expect run_command("plant.txt {options} -o any.txt")
-        == refused(2, "--out would overwrite a plant")
-      expect read_file("any.txt") == plant
-
-      expect run_command("any.txt {options} -o out").exit_code == 0
-      expect run_command("plant.txt {options} -o out").exit_code == 0
-      expect read_file("out") == run_command("plant.txt {options}").stdout
-    }
-  })
-}
-
-test "whatever fails, the saved diagram is the old one or the new one" with scenarios {
-  with_tool(() => {
-    write_file("grid.svg", "earlier")
-    check_all_or_nothing("plant.txt -o grid.svg")
   })
 }
