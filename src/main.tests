@@ -1,6 +1,5 @@
 // These tests run the real main on a simulated machine.
 import server/scenarios { CommandResult, run_command }
-import ./plant { number_text }
 import ./samples { dryer_with, pasteurizer, two_regenerators }
 
 pub fn with_tool(scene: fn()) {
@@ -213,57 +212,6 @@ test "a comment doesn't hide the next line, whatever ends it" with scenarios {
     ]
 
     expect run_command("- --report", input: plant.replace("\n", ending)) == result
-  })
-}
-
-test "the least goes by the lowest minimum whatever the heat, and says so" with scenarios {
-  heat: NonNegative = each(1387, 1388, 1482, 1483)
-  plant = "{pasteurizer(heat)}gap-for Regenerator 5\n"
-  with_tool(() => {
-    expect run_command("- --report", input: plant).stdout.lines()[4..].join("\n") == """
-      heating: {number_text(1577 - heat)} kW, least 95 kW
-      cooling: {number_text(1729 - heat)} kW, least 247 kW
-      pinch: hot 95 °C, cold 90 °C
-      the least assumes a minimum gap of 5 °C everywhere
-      """
-  })
-}
-
-test "the least's gap is shown exactly, and is --minimum-gap's if that's lower" with scenarios {
-  plant = "{pasteurizer(1483)}gap-for Regenerator 5.125\n"
-  with_tool(() => {
-    expect run_command("- --report --minimum-gap 8", input: plant).stdout.lines()[4..] == [
-      "heating: 94 kW, least 97.38 kW",
-      "cooling: 246 kW, least 249.38 kW",
-      "pinch: hot 95 °C, cold 89.88 °C",
-      "the least assumes a minimum gap of 5.125 °C everywhere",
-    ]
-
-    expect run_command("- --report --minimum-gap 3", input: plant).stdout.lines()[4..] == [
-      "heating: 94 kW, least 57 kW",
-      "cooling: 246 kW, least 209 kW",
-      "pinch: hot 95 °C, cold 92 °C",
-      "the least assumes a minimum gap of 3 °C everywhere",
-    ]
-  })
-}
-
-test "a least that rests on a stream with no target says so" with scenarios {
-  plant = pasteurizer().replace("  target 4\n", "")
-  caveat = "the least counts only heat already exchanged on 1 stream with no target"
-  with_tool(() => {
-    expect run_command("- --report", input: plant).stdout == """
-      hot Pasteurized juice: 95 to 45 °C
-      cold Fresh juice: 12 to 95 °C, heater 627 kW
-      exchanger Regenerator: 950 kW, hot 95 to 45 °C, cold 12 to 62 °C, gap 33 °C
-      recovered: 950 kW
-      heating: 627 kW, least 627 kW
-      cooling: 0 kW, least 0 kW
-      pinch: none
-      {caveat}
-
-      """
-    expect run_command("-", input: plant).stdout.contains(">{caveat}<")
   })
 }
 

@@ -3,7 +3,7 @@ import ./plant { NonNegative }
 import ./samples
 import ./sketch { Description, Huddle, Sketch }
 
-fn reported(text: Str, minimum_gap: NonNegative? = none) -> Text {
+pub fn reported(text: Str, minimum_gap: NonNegative? = none) -> Text {
   file = plant_file.parse(text)
   write(file, thermal.balance(file.plant, minimum_gap else file.minimum_gap else 10))
 }
@@ -21,36 +21,8 @@ test "a report has the streams, the exchangers and the totals" {
     """
 }
 
-const four_streams = """
-  minimum-gap 10
-  cold Wash water
-    start 20
-    target 135
-    per-degree 2
-    exchanger D 30
-    exchanger C 90
-    exchanger B 90
-  hot Dryer exhaust
-    start 170
-    target 60
-    per-degree 3
-    exchanger A 240
-    exchanger C 90
-  cold Boiler feed
-    start 80
-    target 140
-    per-degree 4
-    exchanger A 240
-  hot Peel oil
-    start 150
-    target 30
-    per-degree 1.5
-    exchanger B 90
-    exchanger D 30
-  """
-
 test "a plant can buy just the least" {
-  expect reported(four_streams) == """
+  expect reported(samples.four_streams) == """
     hot Dryer exhaust: 170 to 60 °C
     hot Peel oil: 150 to 30 °C, cooler 60 kW
     cold Wash water: 20 to 135 °C, heater 20 kW
@@ -63,24 +35,6 @@ test "a plant can buy just the least" {
     heating: 20 kW, least 20 kW
     cooling: 60 kW, least 60 kW
     pinch: hot 90 °C, cold 80 °C
-
-    """
-}
-
-test "a flagged plant can buy less than the least" {
-  expect reported(four_streams, minimum_gap: 20) == """
-    hot Dryer exhaust: 170 to 60 °C
-    hot Peel oil: 150 to 30 °C, cooler 60 kW
-    cold Wash water: 20 to 135 °C, heater 20 kW
-    cold Boiler feed: 80 to 140 °C
-    exchanger A: 240 kW, hot 170 to 90 °C, cold 80 to 140 °C, gap 10 °C, too low
-    exchanger C: 90 kW, hot 90 to 60 °C, cold 35 to 80 °C, gap 10 °C, too low
-    exchanger B: 90 kW, hot 150 to 90 °C, cold 80 to 125 °C, gap 10 °C, too low
-    exchanger D: 30 kW, hot 90 to 70 °C, cold 20 to 35 °C, gap 50 °C
-    recovered: 450 kW
-    heating: 20 kW, least 65 kW
-    cooling: 60 kW, least 105 kW
-    pinch: hot 100 °C, cold 80 °C
 
     """
 }

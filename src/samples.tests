@@ -32,6 +32,35 @@ pub fn two_regenerators() -> Text {
     + "cold Brine\nstart 0\nper-degree 1\nexchanger Regenerator 2 1\n"
 }
 
+// At its minimum gap of 10 °C, this plant buys just the least.
+pub const four_streams = """
+  minimum-gap 10
+  cold Wash water
+    start 20
+    target 135
+    per-degree 2
+    exchanger D 30
+    exchanger C 90
+    exchanger B 90
+  hot Dryer exhaust
+    start 170
+    target 60
+    per-degree 3
+    exchanger A 240
+    exchanger C 90
+  cold Boiler feed
+    start 80
+    target 140
+    per-degree 4
+    exchanger A 240
+  hot Peel oil
+    start 150
+    target 30
+    per-degree 1.5
+    exchanger B 90
+    exchanger D 30
+  """
+
 // The regenerator's gap is 8 °C, and the economizer's is 28 °C.
 const dryer = """
   minimum-gap 5

@@ -146,6 +146,16 @@ pub fn Huddle.description(self) -> Description {
   sketched.description()
 }
 
+// Gives every exchanger a minimum of its own, below the plant's.
+pub fn Huddle.with_lower_minimums(self, allowed: u8) -> Description {
+  var written = Description { ..@description(), minimum_gap: 6 }
+  for entry in written.listings.flat_map(listing => listing.entries) {
+    written.own_minimums[entry.name] = NonNegative(allowed % 3)
+  }
+
+  written
+}
+
 // The minimum that applies to an exchanger.
 pub fn Description.minimum_of(self, name: Str) -> NonNegative {
   @own_minimums.get(name) else @minimum_gap
