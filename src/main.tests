@@ -1,7 +1,9 @@
 // How the command reads a plant, and which plants it refuses. Its other jobs are tested in
 // warnings.tests, least.tests and saving.tests.
-import server/scenarios { CommandResult, run_command }
+import server/scenarios { CommandResult, run_command, write_file }
 import ./samples { dryer_with, pasteurizer, two_regenerators }
+
+const peel_and_pulp_diagram: Str = embed "golden/peel_and_pulp.svg"
 
 // Runs a scene with the real main on a simulated machine, which has one plant in plant.txt.
 pub fn with_tool(scene: fn()) {
@@ -20,11 +22,72 @@ test "a plant is read from a file or from standard input" with scenarios {
   })
 }
 
+test "a diagram with a bend, a flag, a heater and a cooler is exactly as saved" with scenarios {
+  stderr = "heatgrid: E2 has a gap of 15 °C, below the minimum of 25 °C\n"
+  with_tool(() => {
+    write_file("plant.txt", samples.peel_and_pulp)
+    expect run_command("plant.txt") == CommandResult { stdout: peel_and_pulp_diagram, stderr }
+  })
+}
+
+test "an untidy plant with no minimum-gap line is read, given the option" with scenarios {
+  plant = """
+    \u{feff}# No minimum-gap line, and no ending on the last line.
+    cold Juice
+      exchanger Pump   #2 120.0
+      per-degree 4
+      target 40
+      start -2
+    hot Juice
+      start 48
+      target 5
+      per-degree 3
+      exchanger Pump #2 120
+    """
+  stdout = """
+    hot Juice: 48 to 5 °C, cooler 9 kW
+    cold Juice: -2 to 40 °C, heater 48 kW
+    exchanger Pump #2: 120 kW, hot 48 to 8 °C, cold -2 to 28 °C, gap 10 °C
+    recovered: 120 kW
+    heating: 48 kW, least 48 kW
+    cooling: 9 kW, least 9 kW
+    pinch: hot 8 °C, cold -2 °C
+
+    """
+  with_tool(() => {
+    expect run_command("- --report --minimum-gap 10", input: plant) == CommandResult { stdout }
+  })
+}
+
 test "a plant that can't be used is refused" with scenarios {
   with_tool(() => {
     expect run_command("-", input: "\nhot A") == refused(1, "line 2: A has no start line")
     expect run_command("-", input: [0xff]) == refused(1, "the plant isn't in UTF-8")
     expect run_command("x") == refused(2, "\"x\": no such file or folder")
+  })
+}
+
+test "one slip in a sound plant gets a message, and no output" with scenarios {
+  hot = "hot Juice\n  start 90\n  per-degree 20\n  exchanger E1 300\n"
+  cold = "cold Water\n  start 10\n  per-degree 40\n  exchanger E1 300\n"
+  gap = "minimum-gap 10\n"
+  with_tool(() => {
+    write_file("plant.txt", hot + cold)
+    expect run_command("plant.txt")
+      == refused(1, "the plant has no minimum-gap line, so add one or pass --minimum-gap")
+
+    write_file("plant.txt", gap + hot + cold.replace("300", "300.000001"))
+    expect run_command("plant.txt")
+      == refused(1, "line 9: E1 transfers 300.000001 here, but 300 at line 5")
+
+    misspelled = hot.replace("E1", "Regenerator") + cold.replace("E1", "regenerator")
+    write_file("plant.txt", gap + misspelled)
+    expect run_command("plant.txt --report")
+      == refused(1, "line 5: Regenerator isn't on any cold stream")
+
+    write_file("plant.txt", (gap + hot + cold).replace("300", "1\u{202f}300"))
+    advice = "write the heat with no space between its digits, and a plain space before it"
+    expect run_command("plant.txt --report") == refused(1, "line 5: {advice}")
   })
 }
 

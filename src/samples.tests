@@ -61,6 +61,24 @@ pub const four_streams = """
     exchanger D 30
   """
 
+// Its orders conflict, E2 is flagged, and it needs a heater and a cooler.
+pub const peel_and_pulp = """
+  minimum-gap 25
+  hot Peel & pulp
+    start 90
+    target 30
+    per-degree 2
+    exchanger E1 60
+    exchanger E2 40
+  cold Wash water
+    start 10
+    target 60
+    per-degree 4
+    exchanger E1 60
+    exchanger E2 40
+
+  """
+
 // The regenerator's gap is 8 °C, and the economizer's is 28 °C.
 const dryer = """
   minimum-gap 5

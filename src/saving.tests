@@ -35,6 +35,26 @@ test "--report has the diagram's --out, warnings and exit codes" with scenarios 
   })
 }
 
+test "a saved report leaves nothing of the one that it replaces" with scenarios {
+  earlier = """
+    hot Juice: 48 to 5 °C, cooler 9 kW
+    cold Juice: -2 to 40 °C, heater 48 kW
+    exchanger Pump #2: 120 kW, hot 48 to 8 °C, cold -2 to 28 °C, gap 10 °C
+    recovered: 120 kW
+    heating: 48 kW, least 48 kW
+    cooling: 9 kW, least 9 kW
+    pinch: hot 8 °C, cold -2 °C
+
+    """
+  stderr = "heatgrid: E2 has a gap of 15 °C, below the minimum of 25 °C\n"
+  with_tool(() => {
+    write_file("plant.txt", samples.peel_and_pulp)
+    write_file("old.txt", earlier)
+    expect run_command("plant.txt --report --out old.txt") == CommandResult { stderr }
+    expect read_file("old.txt") == run_command("plant.txt --report").stdout
+  })
+}
+
 test "neither the plant nor an earlier diagram is lost by a mistake" with scenarios {
   with_tool(() => {
     expect run_command("plant.txt -o ./plant.txt") == refused(2, "--out would overwrite the plant")
