@@ -1,5 +1,7 @@
 // What --out saves, and what it never replaces.
-import server/scenarios { CommandResult, check_all_or_nothing, read_file, run_command, write_file }
+import server/scenarios {
+  CommandResult, check_all_or_nothing, main_host, read_file, run_command, write_file,
+}
 import ./main { refused, with_tool }
 import ./samples { orange_juice_text, pasteurizer }
 import ./sketch { Editor, Sketch }
@@ -85,6 +87,18 @@ test "a plant with mistakes isn't replaced, if it has a per-degree line" with sc
   )
   with_tool(() => {
     expect_plant_kept("draft.txt", draft, "- --report --out draft.txt", input: pasteurizer())
+  })
+}
+
+test "a file that can be written but not read might be a plant, so it's kept" with scenarios {
+  with_tool(() => {
+    main_host().edit_disk(disk => { disk.fixed_mode = 0o200 })  // Every file is write-only.
+    expect run_command("- --report -o hidden.txt", input: pasteurizer()).exit_code == 0
+    expect run_command("- -o hidden.txt", input: pasteurizer())
+      == refused(3, "couldn't write the diagram: \"hidden.txt\": access is denied")
+
+    main_host().edit_disk(disk => { disk.ignores_modes = true })
+    expect read_file("hidden.txt") == run_command("- --report", input: pasteurizer()).stdout
   })
 }
 
