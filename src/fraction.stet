@@ -108,5 +108,5 @@ fn decimal_text(rounded: (Fraction, Size)) -> Text {
 
 pub fn Fraction.text(self, limits: [Number] = []) -> Text { decimal_text(@rounded_beside(limits)) }
 
-// For a duty, a total or a least.
-pub fn Fraction.heat_text(self) -> Text { decimal_text(@rounded_visibly()) }
+// Like `text`, except that only 0 is shown as 0.
+pub fn Fraction.visible_text(self) -> Text { decimal_text(@rounded_visibly()) }

@@ -23,7 +23,7 @@ test "a heat gets just enough places that only 0 shows as 0" {
     ratio(5, 1000),
     ratio(49, 10_000),
     ratio(449, 1_000_000),
-  ].map(each => each.heat_text()) == ["0", "150.13", "0.01", "0.005", "0.0004"]
+  ].map(each => each.visible_text()) == ["0", "150.13", "0.01", "0.005", "0.0004"]
 }
 
 test "differences and comparisons agree with whole numbers" (a: i32, b: i32, divisor: u8) {

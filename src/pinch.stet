@@ -8,9 +8,10 @@ import ./plant { NonNegative, Number, Plant, Stream }
 import ./thermal
 import ./utility { held_at_end }
 
-// The heat that a stream would hold at T, or for a cold one at T less the minimum gap. Like each
-// heat below that depends on T, it's multiplied by T's bottom, to keep it whole.
-pub spec fn held_at(stream: Stream, minimum_gap: NonNegative, t: Fraction) -> Int {
+// Only the heat that a stream holds above this floor counts toward the shortfall at T. The floor is
+// what a hot stream would hold at T, or a cold one at T less the minimum gap. Like each heat below
+// that depends on T, it's multiplied by T's bottom, to keep it whole.
+pub spec fn scaled_floor(stream: Stream, minimum_gap: NonNegative, t: Fraction) -> Int {
   shift = if stream.side is :cold { minimum_gap.units } else { 0 }
   stream.per_degree.units * (t.top.value() * 1_000_000 - shift * t.bottom.value())
 }
@@ -19,7 +20,7 @@ pub spec fn held_at(stream: Stream, minimum_gap: NonNegative, t: Fraction) -> In
 pub spec fn share(plant: Plant, stream: Stream, minimum_gap: NonNegative, t: Fraction) -> Int {
   start = stream.start.units * stream.per_degree.units * t.bottom.value()
   end = held_at_end(plant, stream) * t.bottom.value()
-  floor = held_at(stream, minimum_gap, t)
+  floor = scaled_floor(stream, minimum_gap, t)
   if stream.side is :cold {
     max(end - max(start, floor), 0)
   } else {

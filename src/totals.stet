@@ -3,11 +3,11 @@ part totals_proof
 
 import big { Integer }
 import ./fraction { Fraction, units_in_one }
-import ./pinch { Least, excess, held_at, net_need, share, shortfall_at }
+import ./pinch { Least, excess, scaled_floor, net_need, share, shortfall_at }
 import ./plant { Exchanger, NonNegative, Plant, Side, Stop, Stream, number_text }
 import ./plant_file { Units }
 import ./thermal { Balance, held_after, minimum_for }
-import ./utility { Kind, heat_text, held_at_end, lacking }
+import ./utility { Kind, trillionths_text, held_at_end, lacking }
 
 // The duties of all the heaters, or of all the coolers.
 spec fn bought(plant: Plant, streams: [Stream], kind: Kind) -> Int {
@@ -138,9 +138,9 @@ pub fn Totals.lines(self, units: Units) -> List<Text> {
   Units { temperature: degrees, heat } = units
   place = @least.pinch.map(at => "hot {at.hot.text()} {degrees}, cold {at.cold.text()} {degrees}")
   var lines: List<Text> = [
-    "recovered: {heat_text(Fraction.whole(@recovered), heat)}",
-    "heating: {heat_text(Fraction.whole(@heating), heat)}, least {heat_text(@least.heating, heat)}",
-    "cooling: {heat_text(Fraction.whole(@cooling), heat)}, least {heat_text(@least.cooling, heat)}",
+    "recovered: {trillionths_text(Fraction.whole(@recovered), heat)}",
+    "heating: {trillionths_text(Fraction.whole(@heating), heat)}, least {trillionths_text(@least.heating, heat)}",
+    "cooling: {trillionths_text(Fraction.whole(@cooling), heat)}, least {trillionths_text(@least.cooling, heat)}",
     "pinch: {place else "none"}",
   ]
 

@@ -164,7 +164,7 @@ spec fn above(
   minimum_gap: NonNegative,
   t: Fraction,
 ) -> Int {
-  max(held_after(plant, stream, count) * t.bottom.value() - held_at(stream, minimum_gap, t), 0)
+  max(held_after(plant, stream, count) * t.bottom.value() - scaled_floor(stream, minimum_gap, t), 0)
 }
 
 // How much each exchanger changes that, on one side.
@@ -206,8 +206,8 @@ proof fn is_higher(
   require hot.side is :hot,
     cold.side is :cold,
     is_apart(hot, hot_held, cold, cold_held, minimum_gap)
-  claim (hot_held * t.bottom.value() - held_at(hot, minimum_gap, t)) * cold.per_degree.units
-    >= (cold_held * t.bottom.value() - held_at(cold, minimum_gap, t)) * hot.per_degree.units
+  claim (hot_held * t.bottom.value() - scaled_floor(hot, minimum_gap, t)) * cold.per_degree.units
+    >= (cold_held * t.bottom.value() - scaled_floor(cold, minimum_gap, t)) * hot.per_degree.units
 }
 
 // If the hot side is as high as the cold side at both ends, it's so all the way along.
@@ -235,8 +235,8 @@ proof fn never_lifts_heat(plant: Plant, id: Int, minimum_gap: NonNegative, t: Fr
   is_higher(hot, hot_in, cold, cold_out, minimum_gap, t)
   is_higher(hot, hot_in - heat, cold, cold_out - heat, minimum_gap, t)
   gives_no_less(
-    hot_in * t.bottom.value() - held_at(hot, minimum_gap, t),
-    cold_out * t.bottom.value() - held_at(cold, minimum_gap, t),
+    hot_in * t.bottom.value() - scaled_floor(hot, minimum_gap, t),
+    cold_out * t.bottom.value() - scaled_floor(cold, minimum_gap, t),
     heat * t.bottom.value(),
     hot.per_degree.units,
     cold.per_degree.units,

@@ -9,9 +9,9 @@ pub type Kind = heater | cooler
 // `duty` is in trillionths, which is what the product of two Numbers counts in.
 pub data Utility { kind: Kind, duty: Integer, is_past_target: Bool }
 
-pub fn heat_text(trillionths: Fraction, unit: Str) -> Text {
+pub fn trillionths_text(trillionths: Fraction, unit: Str) -> Text {
   heat = Fraction(trillionths.top, trillionths.bottom.mul_int(1_000_000_000_000))
-  "{heat.heat_text()} {unit}"
+  "{heat.visible_text()} {unit}"
 }
 
 // The heat that a stream holds at a temperature, counted from 0 degrees, in trillionths.
@@ -54,7 +54,7 @@ pub fn needed_by(plant: Plant, index: Size) -> Utility? {
   Utility { kind, duty: missing.abs(), is_past_target: (kind is :heater) == (stream.side is :hot) }
 }
 
-pub fn Utility.duty_text(self, unit: Str) -> Text { heat_text(Fraction.whole(@duty), unit) }
+pub fn Utility.duty_text(self, unit: Str) -> Text { trillionths_text(Fraction.whole(@duty), unit) }
 
 pub fn Utility.remark(self) -> Str {
   if @is_past_target { ", past target" } else { "" }
