@@ -5,8 +5,7 @@ part pinch_proof
 import big { Integer }
 import ./fraction { Fraction, units_in_one }
 import ./plant { NonNegative, Number, Plant, Stream }
-import ./thermal
-import ./utility { held_at_end }
+import ./stream_heat { heat_at, heat_at_end, held_at_end, held_at_start }
 
 // Only the heat that a stream holds above this floor counts toward the shortfall at T. The floor is
 // what a hot stream would hold at T, or a cold one at T less the minimum gap. Like each heat below
@@ -18,7 +17,7 @@ pub spec fn scaled_floor(stream: Stream, minimum_gap: NonNegative, t: Fraction) 
 
 // What a cold stream takes above T less the minimum gap, or minus what a hot one gives above T.
 pub spec fn share(plant: Plant, stream: Stream, minimum_gap: NonNegative, t: Fraction) -> Int {
-  start = stream.start.units * stream.per_degree.units * t.bottom.value()
+  start = held_at_start(stream) * t.bottom.value()
   end = held_at_end(plant, stream) * t.bottom.value()
   floor = scaled_floor(stream, minimum_gap, t)
   if stream.side is :cold {
@@ -39,9 +38,7 @@ pub spec fn excess(plant: Plant, minimum_gap: NonNegative, t: Fraction, heat: Fr
 
 // All that cold streams take, less all that hot ones give.
 pub spec fn net_need(plant: Plant) -> Int {
-  plant.streams.sum(stream => {
-    held_at_end(plant, stream) - stream.start.units * stream.per_degree.units
-  })
+  plant.streams.sum(stream => { held_at_end(plant, stream) - held_at_start(stream) })
 }
 
 spec fn is_above(a: Fraction, b: Fraction) -> Bool {
@@ -60,16 +57,7 @@ fn Kink.new(stream: Stream, held: Integer, is_end: Bool, minimum_gap: NonNegativ
 
   shift: Number = if stream.side is :cold { minimum_gap } else { 0 }
   per_degree = Integer.from_int(stream.per_degree.units).mul_int(units_in_one)
-  Kink { at: Fraction(held.add(utility.heat_at(stream, shift)), per_degree), is_end }
-}
-
-fn heat_at_end(plant: Plant, index: Size) -> Integer {
-  require index < plant.streams.size
-  claim result.value() == held_at_end(plant, plant.streams[index])
-
-  stream = plant.streams[index]
-  target = stream.target else return thermal.heat_after_exchangers(plant, index)
-  utility.heat_at(stream, target)
+  Kink { at: Fraction(held.add(heat_at(stream, shift)), per_degree), is_end }
 }
 
 fn kinks_of(plant: Plant, minimum_gap: NonNegative) -> List<Kink> {
@@ -77,7 +65,7 @@ fn kinks_of(plant: Plant, minimum_gap: NonNegative) -> List<Kink> {
 
   var kinks = List<Kink>()
   for index, stream in plant.streams {
-    kinks.push(Kink(stream, utility.heat_at(stream, stream.start), false, minimum_gap))
+    kinks.push(Kink(stream, heat_at(stream, stream.start), false, minimum_gap))
     kinks.push(Kink(stream, heat_at_end(plant, index), true, minimum_gap))
   }
 

@@ -5,7 +5,7 @@ import ./sketch { Huddle, Sketch }
 
 fn shown(plant: Plant, minimum_gap: NonNegative) -> List<Text> {
   Least { heating, cooling, pinch } = least(plant, minimum_gap)
-  heats = [heating, cooling].map(heat => utility.trillionths_text(heat, "kW"))
+  heats = [heating, cooling].map(heat => stream_heat.trillionths_text(heat, "kW"))
   [heats[0], heats[1], pinch.map(it => "{it.hot.text()} {it.cold.text()}") else "none"]
 }
 

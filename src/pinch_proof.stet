@@ -29,7 +29,7 @@ spec fn is_kink(kink: Kink, stream: Stream, held: Int, minimum_gap: NonNegative)
 spec fn are_kinks(kinks: [Kink], plant: Plant, minimum_gap: NonNegative, count: Int) -> Bool {
   count <= plant.streams.size and kinks.size == 2 * count and every index in 0..count {
     (stream, start, end) = (plant.streams[index], kinks[2 * index], kinks[2 * index + 1])
-    is_kink(start, stream, stream.start.units * stream.per_degree.units, minimum_gap)
+    is_kink(start, stream, held_at_start(stream), minimum_gap)
       and is_kink(end, stream, held_at_end(plant, stream), minimum_gap)
       and end.is_end
       and not start.is_end
@@ -41,7 +41,7 @@ proof fn runs_one_way(plant: Plant, index: Int) {
   require 0 <= index < plant.streams.size
 
   spec stream = plant.streams[index]
-  spec gained = held_at_end(plant, stream) - stream.start.units * stream.per_degree.units
+  spec gained = held_at_end(plant, stream) - held_at_start(stream)
   claim if stream.side is :hot { gained <= 0 } else { gained >= 0 }
 }
 
@@ -57,7 +57,7 @@ proof fn two_hinges(
 
   spec stream = plant.streams[index]
 
-  require is_kink(start, stream, stream.start.units * stream.per_degree.units, minimum_gap)
+  require is_kink(start, stream, held_at_start(stream), minimum_gap)
   require is_kink(end, stream, held_at_end(plant, stream), minimum_gap)
 
   claim hinge(start, t) + hinge(end, t) == share(plant, stream, minimum_gap, t)
@@ -77,9 +77,8 @@ proof fn add_up_in_pairs(
   claim height(kinks, t)
     == plant.streams[..count].sum(stream => share(plant, stream, minimum_gap, t))
   claim slope_of(kinks) == 0
-  claim net_of(kinks) == plant.streams[..count].sum(stream => {
-    held_at_end(plant, stream) - stream.start.units * stream.per_degree.units
-  })
+  claim net_of(kinks)
+    == plant.streams[..count].sum(stream => { held_at_end(plant, stream) - held_at_start(stream) })
 
   if count > 0 {
     (earlier, start, end) = (kinks[..2 * count - 2], kinks[2 * count - 2], kinks[2 * count - 1])

@@ -2,23 +2,17 @@
 import big { Integer }
 import ./fraction { Fraction, is_under, lower_is_under, units_in_one }
 import ./plant { Exchanger, NonNegative, Number, Plant, Stream, number_text }
+import ./stream_heat { heats_along, held_after }
 
-// The heat that a stream has gained in its first `count` exchangers, in millionths. For a hot
-// stream that's negative.
-spec fn heat_gained(plant: Plant, stream: Stream, count: Int) -> Int {
-  moved = stream.exchangers[..count].sum(id => plant.exchangers[id].heat.units)
-  if stream.side is :hot { -moved } else { moved }
-}
-
-// Says that temperature = start + gained / per_degree, with the right side over one denominator.
-spec fn is_temperature(temperature: Fraction, stream: Stream, gained: Int) -> Bool {
-  temperature.top.value() == stream.start.units * stream.per_degree.units + gained * 1_000_000
+// Says that temperature = held / per_degree, where `held` is in trillionths.
+spec fn is_temperature(temperature: Fraction, stream: Stream, held: Int) -> Bool {
+  temperature.top.value() == held
     and temperature.bottom.value() == stream.per_degree.units * 1_000_000
 }
 
 spec fn are_temperatures(found: [Fraction], plant: Plant, stream: Stream) -> Bool {
   found.size == stream.exchangers.size + 1 and every count, temperature in found {
-    is_temperature(temperature, stream, heat_gained(plant, stream, count))
+    is_temperature(temperature, stream, held_after(plant, stream, count))
   }
 }
 
@@ -27,37 +21,8 @@ fn temperatures_along(plant: Plant, index: Size) -> List<Fraction> {
   require index < plant.streams.size
   claim are_temperatures(result, plant, plant.streams[index])
 
-  stream = plant.streams[index]
-  per_degree = Integer.from_int(stream.per_degree.units)
-  bottom = per_degree.mul_int(units_in_one)
-  var top = per_degree.mul_int(stream.start.units)
-  var found: List<Fraction> = [Fraction(top, bottom)]
-  for done, id in stream.exchangers {
-    invariant found.size == done + 1 and identical(found[done].top, top)
-    invariant every count, temperature in found {
-      is_temperature(temperature, stream, heat_gained(plant, stream, count))
-    }
-
-    heat = Integer.from_int(plant.exchangers[id].heat.units).mul_int(units_in_one)
-    top = if stream.side is :hot { top.sub(heat) } else { top.add(heat) }
-    found.push(Fraction(top, bottom))
-  }
-
-  found
-}
-
-// The heat that a stream holds after `count` exchangers, counted from 0 degrees, in trillionths.
-pub spec fn held_after(plant: Plant, stream: Stream, count: Int) -> Int {
-  stream.start.units * stream.per_degree.units + heat_gained(plant, stream, count) * 1_000_000
-}
-
-// The heat that a stream holds after its last exchanger.
-pub fn heat_after_exchangers(plant: Plant, index: Size) -> Integer {
-  require index < plant.streams.size
-  spec stream = plant.streams[index]
-  claim result.value() == held_after(plant, stream, stream.exchangers.size)
-
-  temperatures_along(plant, index)[plant.streams[index].exchangers.size].top
+  per_degree = Integer.from_int(plant.streams[index].per_degree.units).mul_int(units_in_one)
+  heats_along(plant, index).map(heat => Fraction(heat, per_degree))
 }
 
 // Says that hot - cold < limit, with both sides multiplied by the denominators.

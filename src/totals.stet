@@ -6,8 +6,9 @@ import ./fraction { Fraction, units_in_one }
 import ./pinch { Least, excess, scaled_floor, net_need, share, shortfall_at }
 import ./plant { Exchanger, NonNegative, Plant, Side, Stop, Stream, number_text }
 import ./plant_file { Units }
-import ./thermal { Balance, held_after, minimum_for }
-import ./utility { Kind, trillionths_text, held_at_end, lacking }
+import ./stream_heat { held_after, held_at_end, held_at_start, trillionths_text }
+import ./thermal { minimum_for }
+import ./utility { Kind, lacking }
 
 // The duties of all the heaters, or of all the coolers.
 spec fn bought(plant: Plant, streams: [Stream], kind: Kind) -> Int {
@@ -133,14 +134,18 @@ pub proof fn least_ignores_heats(a: Plant, b: Plant, minimum_gap: NonNegative) {
   pinch.targets_settle_the_least(a, b, lowest_minimum(a, minimum_gap))
 }
 
+fn beside_least(total: Integer, least: Fraction, unit: Str) -> Text {
+  "{trillionths_text(Fraction.whole(total), unit)}, least {trillionths_text(least, unit)}"
+}
+
 // The end of the report, which is also in the diagram's heading.
 pub fn Totals.lines(self, units: Units) -> List<Text> {
   Units { temperature: degrees, heat } = units
   place = @least.pinch.map(at => "hot {at.hot.text()} {degrees}, cold {at.cold.text()} {degrees}")
   var lines: List<Text> = [
     "recovered: {trillionths_text(Fraction.whole(@recovered), heat)}",
-    "heating: {trillionths_text(Fraction.whole(@heating), heat)}, least {trillionths_text(@least.heating, heat)}",
-    "cooling: {trillionths_text(Fraction.whole(@cooling), heat)}, least {trillionths_text(@least.cooling, heat)}",
+    "heating: {beside_least(@heating, @least.heating, heat)}",
+    "cooling: {beside_least(@cooling, @least.cooling, heat)}",
     "pinch: {place else "none"}",
   ]
 

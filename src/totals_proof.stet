@@ -78,8 +78,7 @@ proof fn moves_its_heats(plant: Plant, index: Int, count: Int) {
   spec stream = plant.streams[index]
   spec moved = so_far(stream, heats(plant), count)
   claim held_after(plant, stream, count)
-    == stream.start.units * stream.per_degree.units
-      + if stream.side is :hot { -moved } else { moved }
+    == held_at_start(stream) + if stream.side is :hot { -moved } else { moved }
 
   if count > 0 { moves_its_heats(plant, index, count - 1) }
 }
@@ -101,9 +100,7 @@ proof fn balances_up_to(plant: Plant, count: Int) {
 
   spec streams = plant.streams[..count]
   spec values = heats(plant)
-  claim streams.sum(
-    stream => held_at_end(plant, stream) - stream.start.units * stream.per_degree.units
-  )
+  claim streams.sum(stream => held_at_end(plant, stream) - held_at_start(stream))
     == bought(plant, streams, :heater)
       - bought(plant, streams, :cooler)
       + streams.sum(stream => on_side(stream, :cold, values, values.size))

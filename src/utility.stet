@@ -1,29 +1,13 @@
 // The heaters and coolers that bring streams to their targets. Engineers call them utilities.
 import big { Integer }
 import ./fraction { Fraction }
-import ./plant { Number, Plant, Stream }
-import ./thermal { held_after }
+import ./plant { Plant, Stream }
+import ./stream_heat { heat_after_exchangers, heat_at, held_after, held_at_end, trillionths_text }
 
 pub type Kind = heater | cooler
 
-// `duty` is in trillionths, which is what the product of two Numbers counts in.
+// `duty` is in trillionths, like the heat that a stream holds.
 pub data Utility { kind: Kind, duty: Integer, is_past_target: Bool }
-
-pub fn trillionths_text(trillionths: Fraction, unit: Str) -> Text {
-  heat = Fraction(trillionths.top, trillionths.bottom.mul_int(1_000_000_000_000))
-  "{heat.visible_text()} {unit}"
-}
-
-// The heat that a stream holds at a temperature, counted from 0 degrees, in trillionths.
-pub fn heat_at(stream: Stream, temperature: Number) -> Integer {
-  Integer.from_int(temperature.units).mul_int(stream.per_degree.units)
-}
-
-// The heat that a stream holds at its end, which is its target or where its exchangers leave it.
-pub spec fn held_at_end(plant: Plant, stream: Stream) -> Int {
-  target = stream.target else return held_after(plant, stream, stream.exchangers.size)
-  target.units * stream.per_degree.units
-}
 
 // The heat that a stream lacks after its last exchanger. That's negative if it has too much.
 pub spec fn lacking(plant: Plant, stream: Stream) -> Int {
@@ -47,7 +31,7 @@ pub fn needed_by(plant: Plant, index: Size) -> Utility? {
   }
 
   stream = plant.streams[index]
-  missing = heat_at(stream, try stream.target).sub(thermal.heat_after_exchangers(plant, index))
+  missing = heat_at(stream, try stream.target).sub(heat_after_exchangers(plant, index))
   if missing.is_zero() { return none }
 
   kind: Kind = if missing.negative { :cooler } else { :heater }
