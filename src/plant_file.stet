@@ -24,11 +24,10 @@ data OpenStream {
 }
 
 data Reader {
-  exchanger_names: Set<Text>,
   title: Text? = none,
   units: Units? = none,
   minimum_gap: NonNegative? = none,
-  own_minimums: Map<Text, OwnMinimum> = Map(),
+  gap_for_lines: List<Line> = [],  // These are read last, since one may be above its exchanger.
   streams: List<OpenStream> = [],
 }
 
@@ -91,6 +90,13 @@ fn Line.entry(self) -> Entry {
   Entry { name, heat, line: @number }
 }
 
+// This is none for any other kind of line, and for a faulty one.
+fn Line.exchanger_name(self) -> Text? {
+  if @keyword != "exchanger" { return none }
+  entry = @entry() catch _ { return none }
+  entry.name
+}
+
 fn set_once<T>(edit setting: T?, take value: T, line: Line) {
   if setting is not none { fail line.mistake("{line.keyword} is given twice") }
   setting = value
@@ -104,7 +110,9 @@ fn Reader.stream_of(self, line: Line) -> edit OpenStream fails Mistake {
   @streams[@streams.size - 1]
 }
 
-fn Reader.read_line(edit self, line: Line) {
+fn Reader.read_line(edit self, take line: Line) {
+  from line
+
   if Side.from_name(line.keyword) is some(side) {
     return @streams.push(OpenStream { line: line.number, name: line.name(), side })
   }
@@ -120,19 +128,7 @@ fn Reader.read_line(edit self, line: Line) {
       gap = NonNegative.of(line.only_number()) else fail line.mistake("the gap can't be negative")
       set_once(edit @minimum_gap, gap, line)
     }
-    "gap-for" => {
-      all_words = line.values.join(" ")
-      if @exchanger_names.has(all_words) {
-        fail line.mistake("{all_words} is an exchanger's name, so the number is missing")
-      }
-
-      (name, gap) = line.name_and("minimum gap")
-      if @own_minimums.get(name) is some(earlier) {
-        fail line.mistake("{name} already has a minimum gap, at line {earlier.line}")
-      }
-
-      @own_minimums[name] = OwnMinimum { gap, line: line.number }
-    }
+    "gap-for" => @gap_for_lines.push(line)
     "start" => set_once(edit @stream_of(line).start, line.only_number(), line)
     "target" => {
       target = Target { temperature: line.only_number(), line: line.number }
@@ -149,6 +145,26 @@ fn Reader.read_line(edit self, line: Line) {
         + "exchanger, but found {line.keyword}"
     )
   }
+}
+
+// A name that's no exchanger's is left for `Plant.join` to refuse.
+fn read_own_minimums(gap_for_lines: [Line], exchanger_names: Set<Text>) -> Map<Text, OwnMinimum> {
+  var own_minimums = Map<Text, OwnMinimum>()
+  for line in gap_for_lines {
+    all_words = line.values.join(" ")
+    if exchanger_names.has(all_words) {
+      fail line.mistake("{all_words} is an exchanger's name, so the number is missing")
+    }
+
+    (name, gap) = line.name_and("minimum gap")
+    if own_minimums.get(name) is some(earlier) {
+      fail line.mistake("{name} already has a minimum gap, at line {earlier.line}")
+    }
+
+    own_minimums[name] = OwnMinimum { gap, line: line.number }
+  }
+
+  own_minimums
 }
 
 fn OpenStream.lacks(self, keyword: Str) -> Mistake {
@@ -179,32 +195,25 @@ pub fn looks_like_a_plant(text: Str) -> Bool {
   split_lines(text).any(line => unicode.words(line).first() == "per-degree")
 }
 
-// These are found first, since a gap-for line may come before its exchanger. A faulty line is
-// passed over here, and reported in its turn.
-fn exchanger_names(lines: [Str]) -> Set<Text> {
-  var names = Set<Text>()
-  for index, text in lines {
-    line = Line.read(index + 1, text) else continue
-    if line.keyword != "exchanger" { continue }
-    entry = line.entry() catch _ { continue }
-    names.add(entry.name)
-  }
-
-  names
-}
-
 pub fn parse(text: Str) -> PlantFile {
   claim if succeeds { looks_like_a_plant(text) }
 
-  lines = split_lines(text)
-  var reader = Reader { exchanger_names: exchanger_names(lines) }
-  for index, line_text in lines {
+  var reader = Reader {}, exchanger_names = Set<Text>(), first_mistake: Mistake? = none
+  for index, line_text in split_lines(text) {
     invariant looks_like_a_plant(text)
       or every stream in reader.streams { stream.per_degree is none }
 
-    if Line.read(index + 1, line_text) is some(line) { reader.read_line(line) }
+    line = Line.read(index + 1, line_text) else continue
+    if line.exchanger_name() is some(name) { exchanger_names.add(name) }
+    if first_mistake is none {
+      reader.read_line(line) catch mistake { first_mistake = mistake }
+    }
   }
 
+  // A faulty gap-for line above that mistake is reported in its place. Telling whether one is
+  // faulty takes every exchanger's name, which is why the loop goes on to the end.
+  own_minimums = read_own_minimums(reader.gap_for_lines, exchanger_names)
+  if first_mistake is some(mistake) { fail mistake }
   if reader.streams.is_empty() { fail Mistake { line: 1, message: "no streams are listed" } }
 
   var listings = List<Listing>()
@@ -218,6 +227,6 @@ pub fn parse(text: Str) -> PlantFile {
     title: reader.title,
     units: reader.units else Units {},
     minimum_gap: reader.minimum_gap,
-    plant: Plant.join(listings, reader.own_minimums),
+    plant: Plant.join(listings, own_minimums),
   }
 }

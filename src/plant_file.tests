@@ -164,6 +164,12 @@ test "a faulty exchanger line isn't blamed on a gap-for line above it" {
   expect refusal("gap-for E 5\nhot A\nexchanger E 5 kW").starts_with("3: kW isn't a number")
 }
 
+test "of a faulty gap-for line and another faulty line, the higher is reported" {
+  expect gap_refusal("gap-for E 2\nhot")
+    == "2: E 2 is an exchanger's name, so the number is missing"
+  expect gap_refusal("hot\ngap-for E 2") == "2: expected a name after hot"
+}
+
 test "a number that's out of range is refused" {
   expect refusal("minimum-gap -1") == "1: the gap can't be negative"
   expect refusal("hot A\nper-degree 0") == "2: the heat per degree has to be above 0"
