@@ -254,7 +254,7 @@ fn summary(file: PlantFile, balance: Balance, links: [Link]) -> Label {
 
   // The unit comes last, since one that runs from right to left would pull in a number after it.
   count = if flagged == 0 { "none" } else { flagged.with_commas() }
-  lead_in = if balance.gaps.any(gap => gap.has_own_minimum) { ", by default" } else { " of" }
+  lead_in = if file.plant.has_own_minimums() { ", by default" } else { " of" }
   parts.push("{count} below the minimum gap{lead_in} {minimum}")
   Label { content: parts.join(" · "), font: :note, tone: "muted" }
 }

@@ -52,6 +52,11 @@ pub fn Plant.top_to_bottom(self) -> List<Size> {
   indexes.sorted_by(index => @streams[index].side is :cold)
 }
 
+// Whether any exchanger has a minimum gap of its own.
+pub fn Plant.has_own_minimums(self) -> Bool {
+  @exchangers.any(exchanger => exchanger.own_minimum is not none)
+}
+
 // Each exchanger is listed where it says that it is, on a hot stream and on a cold one.
 fn has_both_ends(streams: [Stream], exchangers: [Exchanger]) -> Bool {
   every id in 0..exchangers.size {

@@ -64,7 +64,8 @@ pub data Totals {
   heating: Integer,
   cooling: Integer,
   least: Least,
-  assumed_gap: NonNegative?,  // What the least goes by, if any exchanger has a minimum of its own.
+  assumed_gap: NonNegative,  // The minimum gap that the least goes by.
+  shows_assumed_gap: Bool,
   streams_without_target: Size,
 }
 
@@ -75,11 +76,9 @@ pub fn Totals.new(plant: Plant, minimum_gap: NonNegative) -> Totals {
   claim pinch.least(plant, lowest_minimum(plant, minimum_gap)) returns _
     and identical(result.least, pinch.least(plant, lowest_minimum(plant, minimum_gap)))
 
-  claim if any exchanger in plant.exchangers { exchanger.own_minimum is not none } {
-    result.assumed_gap == lowest_minimum(plant, minimum_gap)
-  } else {
-    result.assumed_gap is none
-  }
+  claim result.assumed_gap == lowest_minimum(plant, minimum_gap)
+  claim result.shows_assumed_gap
+    == any exchanger in plant.exchangers { exchanger.own_minimum is not none }
 
   // Heating less its least equals cooling less its least.
   claim spare(result.heating, result.least.heating) == spare(result.cooling, result.least.cooling)
@@ -106,13 +105,13 @@ pub fn Totals.new(plant: Plant, minimum_gap: NonNegative) -> Totals {
   proof all_keep_the_lowest(plant, minimum_gap, lowest)
   proof heaters_cover_the_least(plant, lowest, least.heating)
 
-  has_own_minimum = plant.exchangers.any(exchanger => exchanger.own_minimum is not none)
   Totals {
     recovered: total_recovered(plant),
     heating: total_duty(plant, :heater),
     cooling: total_duty(plant, :cooler),
     least,
-    assumed_gap: if has_own_minimum { lowest } else { none },
+    assumed_gap: lowest,
+    shows_assumed_gap: plant.has_own_minimums(),
     streams_without_target: plant.streams.count(stream => stream.target is none),
   }
 }
@@ -149,8 +148,9 @@ pub fn Totals.lines(self, units: Units) -> List<Text> {
     "pinch: {place else "none"}",
   ]
 
-  if @assumed_gap is some(gap) {
-    lines.push("the least assumes a minimum gap of {number_text(gap)} {degrees} everywhere")
+  if @shows_assumed_gap {
+    gap = number_text(@assumed_gap)
+    lines.push("the least assumes a minimum gap of {gap} {degrees} everywhere")
   }
 
   if @streams_without_target > 0 {
