@@ -69,6 +69,8 @@ pub data Totals {
   streams_without_target: Size,
 }
 
+// One more claim that users rely on compares two plants, so it opens totals_proof.stet:
+// `least_ignores_heats` says that if every stream has a target, heats don't change the least.
 pub fn Totals.new(plant: Plant, minimum_gap: NonNegative) -> Totals {
   claim result.recovered.value() == plant.exchangers.sum(each => each.heat.units) * 1_000_000
   claim result.heating.value() == bought(plant, plant.streams, :heater)
@@ -94,16 +96,7 @@ pub fn Totals.new(plant: Plant, minimum_gap: NonNegative) -> Totals {
   lowest = lowest_minimum(plant, minimum_gap)
   least = pinch.least(plant, lowest)
   proof heat_is_conserved(plant)
-  prove if thermal.balance(plant, minimum_gap) returns balance {
-    if every gap in balance.gaps { not gap.is_flagged } {
-      every exchanger in plant.exchangers {
-        keeps_gap(plant, exchanger, minimum_for(exchanger, minimum_gap))
-      }
-    }
-  }
-
-  proof all_keep_the_lowest(plant, minimum_gap, lowest)
-  proof heaters_cover_the_least(plant, lowest, least.heating)
+  proof only_a_flag_beats_the_least(plant, minimum_gap, lowest, least.heating)
 
   Totals {
     recovered: total_recovered(plant),
@@ -114,23 +107,6 @@ pub fn Totals.new(plant: Plant, minimum_gap: NonNegative) -> Totals {
     shows_assumed_gap: plant.has_own_minimums(),
     streams_without_target: plant.streams.count(stream => stream.target is none),
   }
-}
-
-// If every stream has a target, changing exchangers' heats never changes either least or the pinch.
-pub proof fn least_ignores_heats(a: Plant, b: Plant, minimum_gap: NonNegative) {
-  require identical(a.streams, b.streams), every stream in a.streams { stream.target is not none }
-  require a.exchangers.size == b.exchangers.size
-  require every id, exchanger in a.exchangers {
-    exchanger.own_minimum == b.exchangers[id].own_minimum
-  }
-
-  claim if Totals(a, minimum_gap) returns first and Totals(b, minimum_gap) returns second {
-    pinch.agree(first.least, second.least)
-  }
-
-  prove lowest_minimum(a, minimum_gap) == lowest_minimum(b, minimum_gap)
-
-  pinch.targets_settle_the_least(a, b, lowest_minimum(a, minimum_gap))
 }
 
 fn beside_least(total: Integer, least: Fraction, unit: Str) -> Text {

@@ -1,5 +1,23 @@
-// Why what's bought balances, and why exchangers that keep the minimum gap can't beat the least.
+// Why the least doesn't depend on exchangers' heats, why what's bought balances, and why exchangers
+// that keep the minimum gap can't beat the least.
 part of totals
+
+// If every stream has a target, changing exchangers' heats never changes either least or the pinch.
+pub proof fn least_ignores_heats(a: Plant, b: Plant, minimum_gap: NonNegative) {
+  require identical(a.streams, b.streams), every stream in a.streams { stream.target is not none }
+  require a.exchangers.size == b.exchangers.size
+  require every id, exchanger in a.exchangers {
+    exchanger.own_minimum == b.exchangers[id].own_minimum
+  }
+
+  claim if Totals(a, minimum_gap) returns first and Totals(b, minimum_gap) returns second {
+    pinch.agree(first.least, second.least)
+  }
+
+  prove lowest_minimum(a, minimum_gap) == lowest_minimum(b, minimum_gap)
+
+  pinch.targets_settle_the_least(a, b, lowest_minimum(a, minimum_gap))
+}
 
 // Adds up a value for each of the first `count` exchangers, where it's met along one stream.
 spec fn along(stream: Stream, values: [Int], count: Int) -> Int {
@@ -305,4 +323,31 @@ proof fn heaters_cover_the_least(plant: Plant, minimum_gap: NonNegative, least: 
       heaters_cover(plant, minimum_gap, t)
     }
   }
+}
+
+// If no exchanger is flagged, the heaters add up to no less than the least at the lowest minimum.
+proof fn only_a_flag_beats_the_least(
+  plant: Plant,
+  minimum_gap: NonNegative,
+  lowest: NonNegative,
+  least: Fraction,
+) {
+  require every exchanger in plant.exchangers { lowest <= minimum_for(exchanger, minimum_gap) }
+  require least.top.value() == 0 or any t: Fraction { excess(plant, lowest, t, least) == 0 }
+  claim if thermal.balance(plant, minimum_gap) returns balance {
+    if every gap in balance.gaps { not gap.is_flagged } {
+      least.top.value() <= bought(plant, plant.streams, :heater) * least.bottom.value()
+    }
+  }
+
+  prove if thermal.balance(plant, minimum_gap) returns balance {
+    if every gap in balance.gaps { not gap.is_flagged } {
+      every exchanger in plant.exchangers {
+        keeps_gap(plant, exchanger, minimum_for(exchanger, minimum_gap))
+      }
+    }
+  }
+
+  all_keep_the_lowest(plant, minimum_gap, lowest)
+  heaters_cover_the_least(plant, lowest, least)
 }
