@@ -55,49 +55,6 @@ fn stream_line(stream: Stream, left: Int, right: Int, y: Int) -> Html {
     """
 }
 
-// Says that `x` is past the stream's first `count` exchangers, and short of the next one.
-spec fn is_between(stream: Stream, routes: [Route], count: Int, x: Int) -> Bool {
-  0 <= count <= stream.exchangers.size
-    and (count == 0 or downstream(stream, routes, count - 1, x) > end_radius)
-    and (count == stream.exchangers.size or downstream(stream, routes, count, x) < -end_radius)
-}
-
-// How far a stream flows from its exchanger at `position` to reach `x`.
-spec fn downstream(stream: Stream, routes: [Route], position: Int, x: Int) -> Int {
-  route = routes[stream.exchangers[position]]
-  if stream.side is :hot { x - route.hot_x } else { route.cold_x - x }
-}
-
-// Gives the x of each temperature, with the number of exchangers before it. The first and last go
-// at the ends of the line, and each other one goes in the gutter that's midway between its
-// exchangers.
-fn temperature_spots(plant: Plant, index: Size, links: [Link], grid: Layout) -> List<(Int, Int)> {
-  proved require index < plant.streams.size and keeps_order(plant, links)
-  proved require take_turns(grid.gutters, grid.columns, 0) and are_in_columns(grid, links)
-  claim every (count, x) in result { is_between(plant.streams[index], grid.routes, count, x) }
-
-  // No temperature is left out.
-  claim every count in 0..=plant.streams[index].exchangers.size {
-    count < result.size and result[count].0 == count
-  }
-
-  stream = plant.streams[index]
-  last_gutter = grid.gutters.size - 1
-  (inlet, outlet) = if stream.side is :hot { (0, last_gutter) } else { (last_gutter, 0) }
-  var spots: List<(Int, Int)> = [(0, grid.gutters[inlet].middle())]
-  for position in 1..stream.exchangers.size {
-    before = links[stream.exchangers[position - 1]].column(stream.side)
-    after = links[stream.exchangers[position]].column(stream.side)
-    spots.push((position, grid.gutters[(before + after + 1) / 2].middle()))
-  }
-
-  if outlet != inlet {
-    spots.push((stream.exchangers.size, grid.gutters[outlet].middle()))
-  }
-
-  spots
-}
-
 fn tone_of(gap: Gap) -> Str {
   if gap.is_flagged { "flagged" } else { "plain" }
 }
@@ -198,25 +155,6 @@ fn tail_width(utilities: [UtilityLabels?], side: Side) -> Int {
   widths.max() else 0
 }
 
-// A stream's heater or cooler is just beyond its last temperature's gutter.
-fn utility_x(side: Side, grid: Layout) -> Int {
-  proved require take_turns(grid.gutters, grid.columns, 0)
-
-  // Its whole circle is downstream of every column, and so of every exchanger.
-  claim every column in grid.columns {
-    if side is :hot {
-      column.right <= result - end_radius
-    } else {
-      result + end_radius <= column.left
-    }
-  }
-
-  match side {
-    :hot => grid.gutters[grid.gutters.size - 1].right + end_radius
-    :cold => grid.gutters[0].left - end_radius
-  }
-}
-
 // The duty and the target both reach away from the exchangers.
 fn utility_group(labels: UtilityLabels, x: Int, y: Int) -> Html {
   (away, anchor): (Int, Anchor) = if labels.side is :hot { (1, :start) } else { (-1, :end) }
@@ -295,12 +233,12 @@ pub fn draw(file: PlantFile, balance: Balance) -> Text {
     elements.push(labels[index].name.at(left - 12, y - 2, :end))
     elements.push(labels[index].per_degree.at(left - 12, y + 14, :end))
     elements.push(stream_line(stream, left, right, y))
-    for (count, x) in temperature_spots(file.plant, index, links, grid) {
+    for (count, x) in layout.temperature_spots(file.plant, index, links, grid) {
       elements.push(labels[index].temperatures[count].at(x, y - 10, :middle))
     }
 
     if utilities[index] is some(needed) {
-      elements.push(utility_group(needed, utility_x(stream.side, grid), y))
+      elements.push(utility_group(needed, layout.utility_x(stream.side, grid), y))
     }
   }
 

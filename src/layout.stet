@@ -281,3 +281,70 @@ pub fn Layout.new(plant: Plant, links: [Link], room: Room) -> Layout {
   layout.place_streams(plant, :cold)
   layout
 }
+
+// Says that `x` is past the stream's first `count` exchangers, and short of the next one.
+spec fn is_between(stream: plant.Stream, routes: [Route], count: Int, x: Int) -> Bool {
+  0 <= count <= stream.exchangers.size
+    and (count == 0 or downstream(stream, routes, count - 1, x) > end_radius)
+    and (count == stream.exchangers.size or downstream(stream, routes, count, x) < -end_radius)
+}
+
+// How far a stream flows from its exchanger at `position` to reach `x`.
+spec fn downstream(stream: plant.Stream, routes: [Route], position: Int, x: Int) -> Int {
+  route = routes[stream.exchangers[position]]
+  if stream.side is :hot { x - route.hot_x } else { route.cold_x - x }
+}
+
+// Gives the x of each temperature, with the number of exchangers before it. The first and last go
+// at the ends of the line, and each other one goes in the gutter that's midway between its
+// exchangers.
+pub fn temperature_spots(
+  plant: Plant,
+  index: Size,
+  links: [Link],
+  grid: Layout,
+) -> List<(Int, Int)> {
+  proved require index < plant.streams.size and keeps_order(plant, links)
+  proved require take_turns(grid.gutters, grid.columns, 0) and are_in_columns(grid, links)
+  claim every (count, x) in result { is_between(plant.streams[index], grid.routes, count, x) }
+
+  // No temperature is left out.
+  claim every count in 0..=plant.streams[index].exchangers.size {
+    count < result.size and result[count].0 == count
+  }
+
+  stream = plant.streams[index]
+  last_gutter = grid.gutters.size - 1
+  (inlet, outlet) = if stream.side is :hot { (0, last_gutter) } else { (last_gutter, 0) }
+  var spots: List<(Int, Int)> = [(0, grid.gutters[inlet].middle())]
+  for position in 1..stream.exchangers.size {
+    before = links[stream.exchangers[position - 1]].column(stream.side)
+    after = links[stream.exchangers[position]].column(stream.side)
+    spots.push((position, grid.gutters[(before + after + 1) / 2].middle()))
+  }
+
+  if outlet != inlet {
+    spots.push((stream.exchangers.size, grid.gutters[outlet].middle()))
+  }
+
+  spots
+}
+
+// A stream's heater or cooler is just beyond its last temperature's gutter.
+pub fn utility_x(side: Side, grid: Layout) -> Int {
+  proved require take_turns(grid.gutters, grid.columns, 0)
+
+  // Its whole circle is downstream of every column, and so of every exchanger.
+  claim every column in grid.columns {
+    if side is :hot {
+      column.right <= result - end_radius
+    } else {
+      result + end_radius <= column.left
+    }
+  }
+
+  match side {
+    :hot => grid.gutters[grid.gutters.size - 1].right + end_radius
+    :cold => grid.gutters[0].left - end_radius
+  }
+}
