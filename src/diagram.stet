@@ -7,7 +7,7 @@ import ./layout {
 }
 import ./plant { Plant, Side, Stream, number_text }
 import ./plant_file { PlantFile, Units }
-import ./svg { Anchor, Label }
+import ./svg { Anchor, Label, Tone }
 import ./thermal { Balance, Gap }
 import ./totals { Totals }
 import ./utility
@@ -21,19 +21,28 @@ const corner_radius = 6
 
 fn widest(labels: [Label]) -> Size { labels.map(label => label.width()).max() else 0 }
 
+table side_tone(side: Side) -> Tone {
+  :hot  => :hot
+  :cold => :cold
+}
+
+fn gap_tone(gap: Gap) -> Tone {
+  if gap.is_flagged { :flagged } else { :plain }
+}
+
 // The texts that go with a stream. Its temperatures are in the order that it reaches them.
 data StreamLabels { name: Label, per_degree: Label, temperatures: List<Label> }
 
 fn stream_labels(file: PlantFile, balance: Balance, index: Size) -> StreamLabels {
   stream = file.plant.streams[index]
   Units { temperature: degrees, heat } = file.units
-  tone = stream.side.name
+  tone = side_tone(stream.side)
   StreamLabels {
     name: Label { content: stream.name, font: :name, tone },
     per_degree: Label {
       content: "{number_text(stream.per_degree)} {heat}/{degrees}",
       font: :note,
-      tone: "muted",
+      tone: :muted,
     },
     temperatures: balance.temperatures[index].map(temperature => {
       Label { content: "{temperature.text()} {degrees}", font: :temperature, tone }
@@ -55,21 +64,17 @@ fn stream_line(stream: Stream, left: Int, right: Int, y: Int) -> Html {
     """
 }
 
-fn tone_of(gap: Gap) -> Str {
-  if gap.is_flagged { "flagged" } else { "plain" }
-}
-
 // The lines of text below an exchanger's cold end.
 fn exchanger_labels(file: PlantFile, balance: Balance, id: Size) -> List<Label> {
   exchanger = file.plant.exchangers[id]
   gap = balance.gaps[id]
   [
-    Label { content: exchanger.name, font: :name, tone: tone_of(gap) },
+    Label { content: exchanger.name, font: :name, tone: gap_tone(gap) },
     Label { content: "{number_text(exchanger.heat)} {file.units.heat}", font: :note },
     Label {
       content: gap.description(file.units.temperature),
       font: :note,
-      tone: if gap.is_flagged { "flagged" } else { "muted" },
+      tone: if gap.is_flagged { :flagged } else { :muted },
     },
   ]
 }
@@ -93,7 +98,7 @@ fn link_end(x: Int, y: Int, gap: Gap) -> Html {
   }
 
   """
-    <circle class="end {tone_of(gap)}" cx="{x}" cy="{y}" r="{end_radius}"/>
+    <circle class="end {gap_tone(gap).name}" cx="{x}" cy="{y}" r="{end_radius}"/>
     {mark}
     """
 }
@@ -112,37 +117,36 @@ fn exchanger_group(file: PlantFile, grid: Layout, id: Size, gap: Gap, labels: [L
   """
     <g class="exchanger">
     <title>{exchanger.name}</title>
-    <path class="link {tone_of(gap)}" d="{link_path(route, hot_y, cold_y)}"/>
+    <path class="link {gap_tone(gap).name}" d="{link_path(route, hot_y, cold_y)}"/>
     {link_end(route.hot_x, hot_y, gap)}{link_end(route.cold_x, cold_y, gap)}{texts}</g>
 
     """
 }
 
 // The texts of a heater or a cooler. `tone` is the color of its circle.
-data UtilityLabels { side: Side, tone: Text, letter: Label, duty: Label, target: Label }
+data UtilityLabels { side: Side, tone: Tone, letter: Label, duty: Label, target: Label }
+
+data UtilityTones { circle: Tone, letter: Tone, duty: Tone }
+
+table utility_tones(kind: utility.Kind, is_past_target: Bool) -> UtilityTones {
+  _       | true  => UtilityTones { circle: :flagged, letter: :plain, duty: :flagged }
+  :heater | false => UtilityTones { circle: :hot, letter: :hot, duty: :plain }
+  :cooler | false => UtilityTones { circle: :cold, letter: :cold, duty: :plain }
+}
 
 fn utility_labels(file: PlantFile, index: Size) -> UtilityLabels? {
   stream = file.plant.streams[index]
   needed = try utility.needed_by(file.plant, index)
-  (letter, color) = if needed.kind is :heater { ("H", "hot") } else { ("C", "cold") }
+  tones = utility_tones(needed.kind, needed.is_past_target)
+  letter = if needed.kind is :heater { "H" } else { "C" }
+  duty = "{needed.duty_text(file.units.heat)}{needed.remark()}"
+  target = "{Fraction.of(try stream.target).text()} {file.units.temperature}"
   UtilityLabels {
     side: stream.side,
-    tone: if needed.is_past_target { "flagged" } else { color },
-    letter: Label {
-      content: letter,
-      font: :name,
-      tone: if needed.is_past_target { "plain" } else { color },
-    },
-    duty: Label {
-      content: "{needed.duty_text(file.units.heat)}{needed.remark()}",
-      font: :note,
-      tone: if needed.is_past_target { "flagged" } else { "plain" },
-    },
-    target: Label {
-      content: "{Fraction.of(try stream.target).text()} {file.units.temperature}",
-      font: :temperature,
-      tone: stream.side.name,
-    },
+    tone: tones.circle,
+    letter: Label { content: letter, font: :name, tone: tones.letter },
+    duty: Label { content: duty, font: :note, tone: tones.duty },
+    target: Label { content: target, font: :temperature, tone: side_tone(stream.side) },
   }
 }
 
@@ -167,7 +171,7 @@ fn utility_group(labels: UtilityLabels, x: Int, y: Int) -> Html {
 
   """
     <g class="utility">
-    <circle class="end {labels.tone}" cx="{x}" cy="{y}" r="{end_radius}"/>
+    <circle class="end {labels.tone.name}" cx="{x}" cy="{y}" r="{end_radius}"/>
     {texts}</g>
 
     """
@@ -194,7 +198,7 @@ fn summary(file: PlantFile, balance: Balance, links: [Link]) -> Label {
   count = if flagged == 0 { "none" } else { flagged.with_commas() }
   lead_in = if file.plant.has_own_minimums() { ", by default" } else { " of" }
   parts.push("{count} below the minimum gap{lead_in} {minimum}")
-  Label { content: parts.join(" · "), font: :note, tone: "muted" }
+  Label { content: parts.join(" · "), font: :note, tone: :muted }
 }
 
 // The totals that end the report, if any stream has a target.

@@ -4,7 +4,10 @@ import unicode
 
 pub type Anchor = start | middle | end
 
-// `name` is also the class that style.css gives this size.
+// A tone's `name` is the class that gives its color in style.html.
+pub type Tone = plain | muted | hot | cold | flagged
+
+// `name` is also the class that style.html gives this size.
 pub table Font | size: Int {
   title        | 20
   name         | 13
@@ -48,14 +51,13 @@ pub fn Font.width(self, content: Str) -> Int {
   (content.char_list().sum(char => char_width(char)) * @size).ceil_div(100)
 }
 
-// `tone` is a class that sets the color.
-pub data Label { content: Text, font: Font, tone: Text = "plain" }
+pub data Label { content: Text, font: Font, tone: Tone = :plain }
 
 pub fn Label.width(self) -> Int { @font.width(@content) }
 
 pub fn Label.at(self, x: Int, y: Int, anchor: Anchor = :start) -> Html {
   """
-    <text class="{@font.name} {@tone}" x="{x}" y="{y}" text-anchor="{anchor.name}">{@content}</text>
+    <text class="{@font.name} {@tone.name}" x="{x}" y="{y}" text-anchor="{anchor.name}">{@content}</text>
 
     """
 }
