@@ -2,24 +2,19 @@
 import markup
 import ./columns { Link, keeps_order }
 import ./fraction { Fraction }
+import ./heading { Heading }
 import ./layout {
-  Layout, Room, Route, are_in_columns, draws_in_order, end_radius, padding, take_turns,
+  Layout, Room, Route, are_in_columns, draws_in_order, end_radius, margin, padding, take_turns,
 }
 import ./plant { Plant, Side, Stream, number_text }
 import ./plant_file { PlantFile, Units }
-import ./svg { Anchor, Label, Tone }
+import ./svg { Anchor, Label, Tone, widest }
 import ./thermal { Balance, Gap }
-import ./totals { Totals }
 import ./utility
 
-const margin = 28
-const heading_height = 84
-const note_spacing = 18
 const arrow_length = 14
 const line_height = 15
 const corner_radius = 6
-
-fn widest(labels: [Label]) -> Size { labels.map(label => label.width()).max() else 0 }
 
 table side_tone(side: Side) -> Tone {
   :hot  => :hot
@@ -185,43 +180,18 @@ fn column_bands(grid: Layout, top: Int) -> List<Html> {
     """)
 }
 
-fn summary(file: PlantFile, balance: Balance, links: [Link]) -> Label {
-  minimum = "{number_text(balance.minimum_gap)} {file.units.temperature}"
-  flagged = balance.gaps.count(gap => gap.is_flagged)
-  bent = links.count(link => link.is_bent())
-  var parts: List<Text> = [links.size.with_noun("exchanger", "exchangers")]
-  if bent > 0 {
-    parts.push("{bent.with_noun("link", "links")} bent where the orders conflict")
-  }
-
-  // The unit comes last, since one that runs from right to left would pull in a number after it.
-  count = if flagged == 0 { "none" } else { flagged.with_commas() }
-  lead_in = if file.plant.has_own_minimums() { ", by default" } else { " of" }
-  parts.push("{count} below the minimum gap{lead_in} {minimum}")
-  Label { content: parts.join(" · "), font: :note, tone: :muted }
-}
-
-// The totals that end the report, if any stream has a target.
-fn total_labels(file: PlantFile, balance: Balance) -> List<Label> {
-  if file.plant.streams.all(stream => stream.target is none) { return [] }
-
-  lines = Totals(file.plant, balance.minimum_gap).lines(file.units)
-  lines.map(content => Label { content, font: :note })
-}
-
 pub fn draw(file: PlantFile, balance: Balance) -> Text {
   streams = file.plant.streams
-  title = Label { content: file.title else "Heat recovery grid", font: :title }
   labels = List.filled_by(streams.size, index => stream_labels(file, balance, index))
 
   links = columns.arrange(file.plant)
-  notes: List<Label> = [summary(file, balance, links)] + total_labels(file, balance)
+  heading = Heading(file, balance, links)
   link_labels = List.filled_by(links.size, id => exchanger_labels(file, balance, id))
   utilities = List.filled_by(streams.size, index => utility_labels(file, index))
   left = margin + widest(labels.flat_map(each => [each.name, each.per_degree])) + 12
   room = Room {
     left: left + tail_width(utilities, :cold),
-    top: heading_height + (notes.size - 1) * note_spacing,
+    top: heading.bottom(),
     temperature_width: widest(labels.flat_map(each => each.temperatures)),
     label_widths: link_labels.map(lines => widest(lines)),
   }
@@ -229,8 +199,7 @@ pub fn draw(file: PlantFile, balance: Balance) -> Text {
   grid = Layout(file.plant, links, room)
   right = grid.gutters[grid.gutters.size - 1].right + tail_width(utilities, :hot)
 
-  var elements: List<Html> = [title.at(margin, 44)]
-  for line, note in notes { elements.push(note.at(margin, 66 + line * note_spacing)) }
+  var elements = heading.elements()
   elements.append(column_bands(grid, room.top))
   for index, stream in streams {
     y = grid.stream_ys[index]
@@ -250,6 +219,6 @@ pub fn draw(file: PlantFile, balance: Balance) -> Text {
     elements.push(exchanger_group(file, grid, id, balance.gaps[id], lines))
   }
 
-  width = max(right, margin + widest([title] + notes)) + margin
-  svg.document(title.content, width, grid.bottom + margin, elements)
+  width = max(right, heading.right()) + margin
+  svg.document(heading.title.content, width, grid.bottom + margin, elements)
 }

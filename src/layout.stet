@@ -7,6 +7,7 @@ part layout_proof
 import ./columns { Link, keeps_order }
 import ./plant { Plant, Side }
 
+pub const margin = 28  // The room around the edges of the page.
 pub const end_radius = 10
 const lane_width = 34
 const track_spacing = 14

@@ -55,6 +55,8 @@ pub data Label { content: Text, font: Font, tone: Tone = :plain }
 
 pub fn Label.width(self) -> Int { @font.width(@content) }
 
+pub fn widest(labels: [Label]) -> Size { labels.map(label => label.width()).max() else 0 }
+
 pub fn Label.at(self, x: Int, y: Int, anchor: Anchor = :start) -> Html {
   """
     <text class="{@font.name} {@tone.name}" x="{x}" y="{y}" text-anchor="{anchor.name}">{@content}</text>
