@@ -5,7 +5,7 @@
 part layout_proof
 
 import ./columns { Link, keeps_order }
-import ./plant { Plant, Side }
+import ./plant { Plant, Side, Stream }
 
 pub const margin = 28  // The room around the edges of the page.
 pub const end_radius = 10
@@ -284,14 +284,14 @@ pub fn Layout.new(plant: Plant, links: [Link], room: Room) -> Layout {
 }
 
 // Says that `x` is past the stream's first `count` exchangers, and short of the next one.
-spec fn is_between(stream: plant.Stream, routes: [Route], count: Int, x: Int) -> Bool {
+spec fn is_between(stream: Stream, routes: [Route], count: Int, x: Int) -> Bool {
   0 <= count <= stream.exchangers.size
     and (count == 0 or downstream(stream, routes, count - 1, x) > end_radius)
     and (count == stream.exchangers.size or downstream(stream, routes, count, x) < -end_radius)
 }
 
 // How far a stream flows from its exchanger at `position` to reach `x`.
-spec fn downstream(stream: plant.Stream, routes: [Route], position: Int, x: Int) -> Int {
+spec fn downstream(stream: Stream, routes: [Route], position: Int, x: Int) -> Int {
   route = routes[stream.exchangers[position]]
   if stream.side is :hot { x - route.hot_x } else { route.cold_x - x }
 }
