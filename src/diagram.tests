@@ -11,13 +11,53 @@ fn drawn(text: Str) -> Text {
   draw(file, thermal.balance(file.plant, file.minimum_gap else 10))
 }
 
-// The temperatures just above each stream's line, from left to right.
+fn drawn_plant(plant: Plant) -> Text {
+  draw(
+    PlantFile { title: none, units: Units {}, minimum_gap: none, plant },
+    thermal.balance(plant, 10),
+  )
+}
+
+fn drawn_sketch(sketched: Sketch) -> Text { drawn(sketched.description().text()) }
+
+// A label belongs to a stream if it's less than this far above or below the stream's line.
+const label_reach = 20
+
+// The temperatures just above a stream's line, from left to right.
+fn temperatures_above(image: Str, line: Element) -> List<Element> {
+  picture.with_class(image, "temperature")
+    .filter(label => 0 < line.int("y1") - label.int("y") < label_reach)
+    .sorted_by(label => label.int("x"))
+}
+
 fn temperature_rows(image: Str) -> List<Text> {
-  labels = picture.with_class(image, "temperature").sorted_by(label => label.int("x"))
   picture.with_class(image, "stream").map(line => {
-    row = labels.filter(label => 0 < line.int("y1") - label.int("y") < 20)
-    row.map(label => label.content).join(", ")
+    temperatures_above(image, line).map(label => label.content).join(", ")
   })
+}
+
+// The labels that are anchored at their ends, near a stream's line, from top to bottom.
+fn labels_beside(image: Str, line: Element) -> List<Text> {
+  picture.elements(image)
+    .filter(each => each.tag == "text" and each.text("text-anchor") == "end")
+    .filter(label => (label.int("y") - line.int("y1")).abs() < label_reach)
+    .sorted_by(label => label.int("y"))
+    .map(label => label.content)
+}
+
+// Pairs each listing with its line, going only by where the lines are on the page.
+fn stream_lines(image: Str, written: Description) -> List<(Listing, Element)> {
+  lines = picture.with_class(image, "stream").sorted_by(line => line.int("y1"))
+  listings = written.listings.sorted_by(listing => listing.side is :cold)
+  expect lines.size == listings.size
+  List.filled_by(lines.size, at => (listings[at], lines[at]))
+}
+
+// The lines between the title and the first stream.
+fn heading_notes(image: Str) -> List<Text> {
+  top = picture.with_class(image, "stream").map(line => line.int("y1")).min() else 0
+  notes = picture.with_class(image, "note").filter(note => note.int("y") < top)
+  notes.sorted_by(note => note.int("y")).map(note => note.content)
 }
 
 test "hot streams run right, above cold streams that run left" {
@@ -47,13 +87,6 @@ test "names and units can't break the markup" {
   expect image.contains(">Peel &amp; &lt;pulp&gt;<") and image.contains(">2 &amp;/°F<")
 }
 
-fn drawn_plant(plant: Plant) -> Text {
-  draw(
-    PlantFile { title: none, units: Units {}, minimum_gap: none, plant },
-    thermal.balance(plant, 10),
-  )
-}
-
 test "an exchanger shows its heat and its gap, and a flag says why" {
   shown = picture.exchangers(drawn(samples.orange_juice_text))
   expect shown[0].labels() == ["Regenerator", "570 kW", "gap 19 °C"]
@@ -78,30 +111,8 @@ test "a unit that's written from right to left doesn't draw the count of bends i
   expect not drawn("units °م kW\nhot A\n{lines}cold B\n{lines}").contains("°م · 1 link")
 }
 
-// The plant as it should read in its picture, and the picture.
-fn drawn_sketch(sketched: Sketch) -> (Description, Text) {
-  (sketched.description().as_shown(), drawn(sketched.description().text()))
-}
-
-// The labels that are anchored at their ends, near a stream's line, from top to bottom.
-fn labels_beside(image: Str, line: Element) -> List<Text> {
-  picture.elements(image)
-    .filter(each => each.tag == "text" and each.text("text-anchor") == "end")
-    .filter(label => (label.int("y") - line.int("y1")).abs() < 20)
-    .sorted_by(label => label.int("y"))
-    .map(label => label.content)
-}
-
-// Pairs each listing with its line, going only by where the lines are on the page.
-fn stream_lines(image: Str, written: Description) -> List<(Listing, Element)> {
-  lines = picture.with_class(image, "stream").sorted_by(line => line.int("y1"))
-  listings = written.listings.sorted_by(listing => listing.side is :cold)
-  expect lines.size == listings.size
-  List.filled_by(lines.size, at => (listings[at], lines[at]))
-}
-
 test "each stream has its own name, heat per degree and direction" (sketched: Sketch) {
-  (written, image) = drawn_sketch(sketched)
+  (written, image) = (sketched.description().as_shown(), drawn_sketch(sketched))
   expect picture.with_class(image, "title")[0].content == written.title
   arrows = picture.with_class(image, "arrow")
   for (listing, line) in stream_lines(image, written) {
@@ -120,10 +131,9 @@ test "each stream has its own name, heat per degree and direction" (sketched: Sk
 test "following a stream's line meets its exchangers in order, with temperatures between" (
   sketched: Sketch,
 ) {
-  (written, image) = drawn_sketch(sketched)
+  (written, image) = (sketched.description().as_shown(), drawn_sketch(sketched))
   shown = picture.exchangers(image)
   utilities = picture.utilities(image)
-  temperatures = picture.with_class(image, "temperature")
   for (listing, line) in stream_lines(image, written) {
     y = line.int("y1")
     var met = List<(Int, Text)>()
@@ -137,9 +147,7 @@ test "following a stream's line meets its exchangers in order, with temperatures
       if each.circle.int("cy") == y { met.push((each.circle.int("cx"), each.letter.content)) }
     }
 
-    for label in temperatures {
-      if 0 < y - label.int("y") < 20 { met.push((label.int("x"), label.content)) }
-    }
+    for label in temperatures_above(image, line) { met.push((label.int("x"), label.content)) }
 
     (left, right) = (min(line.int("x1"), line.int("x2")), max(line.int("x1"), line.int("x2")))
     expect met.all(((x, _)) => left < x < right)
@@ -167,7 +175,7 @@ test "following a stream's line meets its exchangers in order, with temperatures
 }
 
 test "each link joins its two ends, and is flagged by their temperatures" (sketched: Sketch) {
-  (written, image) = drawn_sketch(sketched)
+  (written, image) = (sketched.description().as_shown(), drawn_sketch(sketched))
   shown = picture.exchangers(image)
   expect 2 * shown.size == written.listings.sum(listing => listing.entries.size)
   var flagged = 0
@@ -203,7 +211,7 @@ test "each link joins its two ends, and is flagged by their temperatures" (sketc
 }
 
 test "each exchanger's own name, heat and gap are just below its cold end" (sketched: Sketch) {
-  (written, image) = drawn_sketch(sketched)
+  (written, image) = (sketched.description().as_shown(), drawn_sketch(sketched))
   entries = written.listings.flat_map(listing => listing.entries)
   for exchanger in picture.exchangers(image) {
     entry = entries.first_where(each => each.name == exchanger.name) else panic("it's listed")
@@ -234,7 +242,7 @@ test "a heater or a cooler shows its duty, between its stream's last temperature
 test "each duty is just below its circle, and both are amber only past the target" (
   sketched: Sketch,
 ) {
-  (written, image) = drawn_sketch(sketched)
+  (written, image) = (sketched.description().as_shown(), drawn_sketch(sketched))
   var shown = picture.utilities(image)
   for (listing, line) in stream_lines(image, written) {
     needed = model.utility(listing, written.units.heat) else continue
@@ -252,19 +260,12 @@ test "each duty is just below its circle, and both are amber only past the targe
   expect shown.is_empty()
 }
 
-// The lines between the title and the first stream.
-fn heading(image: Str) -> List<Text> {
-  top = picture.with_class(image, "stream").map(line => line.int("y1")).min() else 0
-  notes = picture.with_class(image, "note").filter(note => note.int("y") < top)
-  notes.sorted_by(note => note.int("y")).map(note => note.content)
-}
-
 test "the heading has the totals if any stream has a target, even one that it's on" {
   streams = "hot A\nstart 50\nper-degree 2\nexchanger E 20\n"
     + "cold B\nstart 10\nper-degree 4\nexchanger E 20\n"
   counts = "1 exchanger · none below the minimum gap of 10 °C"
-  expect heading(drawn(streams)) == [counts]
-  expect heading(drawn("{streams}target 15")) == [
+  expect heading_notes(drawn(streams)) == [counts]
+  expect heading_notes(drawn("{streams}target 15")) == [
     counts,
     "recovered: 20 kW",
     "heating: 0 kW, least 0 kW",
@@ -273,8 +274,8 @@ test "the heading has the totals if any stream has a target, even one that it's 
     "the least counts only heat already exchanged on 1 stream with no target",
   ]
 
-  expect heading(drawn("{streams}gap-for E 2.125")).size == 1
-  expect heading(drawn("{streams}gap-for E 2.125\ntarget 15"))[4..] == [
+  expect heading_notes(drawn("{streams}gap-for E 2.125")).size == 1
+  expect heading_notes(drawn("{streams}gap-for E 2.125\ntarget 15"))[4..] == [
     "pinch: none",
     "the least assumes a minimum gap of 2.125 °C everywhere",
     "the least counts only heat already exchanged on 1 stream with no target",
@@ -289,14 +290,13 @@ test "the diagram and the report agree" (sketched: Sketch) {
   reported = text.lines()
   has_target = written.listings.any(listing => listing.target is not none)
   total_lines = reported[written.listings.size + file.plant.exchangers.size..]
-  expect heading(image)[1..].join("\n") == if has_target { total_lines.join("\n") } else { "" }
+  expect heading_notes(image)[1..].join("\n")
+    == if has_target { total_lines.join("\n") } else { "" }
 
-  temperatures = picture.with_class(image, "temperature")
   utilities = picture.utilities(image)
   for at, (listing, line) in stream_lines(image, written) {
     y = line.int("y1")
-    met = temperatures
-      .filter(label => 0 < y - label.int("y") < 20)
+    met = temperatures_above(image, line)
       .sorted_by(label => (label.int("x") - line.int("x1")).abs())
     start = met[0].content.trim_suffix(" {written.units.temperature}")
     bought = utilities.first_where(each => each.circle.int("cy") == y).map(each => {
@@ -309,12 +309,12 @@ test "the diagram and the report agree" (sketched: Sketch) {
 }
 
 // A viewer would show such a number on the wrong side of a unit that runs from right to left.
-// The tickets word the totals and an exchanger's own minimum, which do have one, but only after a
-// word that ends that run.
+// The totals and an exchanger's own minimum do have a number there, but only after an English word
+// such as "least", which ends that run.
 test "no label has a number after a unit" (sketched: Sketch) {
   written = Description { ..sketched.description(), units: Units { temperature: "م", heat: "ك" } }
   image = drawn(written.text())
-  total_lines = heading(image)[1..]
+  total_lines = heading_notes(image)[1..]
   for label in picture.elements(image) {
     for unit in ["م", "ك"] {
       after = label.content.cut_text(unit).1 else continue
@@ -376,7 +376,7 @@ fn ink_areas(element: Element) -> List<Area> {
 }
 
 test "every label is on the page, and nothing covers it" (sketched: Sketch) {
-  image = drawn_sketch(sketched).1
+  image = drawn_sketch(sketched)
   all = picture.elements(image)
   var taken = all.flat_map(element => ink_areas(element))
 
@@ -402,7 +402,7 @@ test "every label is on the page, and nothing covers it" (sketched: Sketch) {
 test "a link only runs down or toward its cold end, and bends just where the plant's columns do" (
   sketched: Sketch,
 ) {
-  (written, image) = drawn_sketch(sketched)
+  (written, image) = (sketched.description().as_shown(), drawn_sketch(sketched))
   links = columns.arrange(plant_file.parse(written.text()).plant)
   bands = picture.with_class(image, "column")
   for id, exchanger in picture.exchangers(image) {
@@ -422,7 +422,7 @@ test "a link only runs down or toward its cold end, and bends just where the pla
 }
 
 test "two links meet only where they cross, and never at an end" (sketched: Sketch) {
-  shown = picture.exchangers(drawn_sketch(sketched).1)
+  shown = picture.exchangers(drawn_sketch(sketched))
   for id, exchanger in shown {
     own = ink_areas(exchanger.link)
     for other in shown[..id] + shown[id + 1..] {
