@@ -32,7 +32,6 @@
   a mistake at that target's line.
 
 ### What's shown and saved
-- An exchanger has two gaps: hot inlet less cold outlet, and hot outlet less cold inlet.
 - A figure that's worked out is shown to at most two places. It gets just enough more if a gap would
   be rounded across zero or its minimum, or a duty, a total or a least that isn't 0 would show as 0.
 - An exchanger's own minimum is shown exactly, even if it equals the plant's. Its warning says "its
@@ -46,5 +45,4 @@
 - The report lists streams in the diagram's order, and exchangers as the hot streams list them.
 - A control character that SVG can't hold is drawn as "�". The report shows every control character
   and direction mark that way, since a terminal would act on them.
-- `--out` replaces its file whole or not at all. It reads all of a regular file first. One that it
-  can't read might be a plant, so it's left alone, with exit code 3.
+- `--out` replaces its file whole or not at all.

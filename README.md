@@ -1,28 +1,28 @@
 # heatgrid
 
-Draws a plant's heat recovery network as a grid diagram, in SVG. Hot streams run right, cold streams
-run left, and each exchanger is a vertical link between one of each, with the temperatures in
-between. Exchangers with no stream in common can share a column. Where the streams' orders conflict,
-a link bends. A tangled plant may get more bends than the fewest possible: one of 26 exchangers got
-11 where 10 would do. An exchanger whose temperature gap is below your minimum is flagged in amber,
-and listed on standard error. Give a stream a target, and the diagram also shows the heating and
-cooling that you still have to buy, and how little would do.
+heatgrid helps a plant's engineer to see how well the plant reuses its heat. You describe the plant
+in a short text file. The program works out the temperatures, and draws them as a grid diagram in
+SVG or lists them in a report.
 
-    stet build    # writes the program to tmp/main
-    tmp/main examples/orange-juice.txt --out grid.svg
-    tmp/main examples/conflict.txt --minimum-gap 5 > grid.svg
-    tmp/main examples/targets.txt --report
+A **stream** is a flow that gives or takes heat. A hot stream, such as pasteurized juice, has heat
+to give, and a cold stream, such as fresh juice, needs it. An **exchanger** passes heat from one hot
+stream to one cold stream, which run through it in opposite directions.
 
-Name the plant `-` to read it from standard input. The exit code is 0 if the diagram or the report
-was written, with or without warnings, 1 for a mistake in the plant, 2 for a wrong option or an
-unreadable file, and 3 if it couldn't be written.
+An exchanger's **gap** is how much warmer the hot stream is than the cold one, at the end where
+they're closer. So it's the smaller of hot inlet less cold outlet, and hot outlet less cold inlet. A
+small gap takes a large and costly exchanger, so you set a **minimum gap**.
 
-`--out` replaces an earlier diagram or report, but never a plant. It refuses the plant's own file,
-and any regular UTF-8 file with a line whose first word is `per-degree`, so even a plant with
-mistakes is safe. It then exits with 2, and leaves the file untouched. That's all that it goes by: a
-draft with no such line, or one that isn't in UTF-8, is replaced. Nor can it stop the shell's `>`.
+In the diagram, hot streams run right and cold streams run left. Each exchanger is a vertical link
+between its two streams, and the temperatures stand between the links. An exchanger whose gap is
+below your minimum is flagged in amber, and listed on standard error. One whose gap is below zero
+can't move the heat that you listed, and is labeled "crossed".
 
-## Describing a plant
+If you give a stream a **target** temperature, the diagram also shows the heating and cooling that
+you still have to buy, and the least that would do.
+
+## Running it
+
+The file examples/pasteurizer.txt describes a plant with two streams and one exchanger:
 
     # The title and the units are optional.
     title Pasteurizer
@@ -41,6 +41,50 @@ draft with no such line, or one that isn't in UTF-8, is replaced. Nor can it sto
       per-degree 19
       exchanger Regenerator 950
 
+From this folder, build the program, which writes it to tmp/main, and then draw that plant:
+
+    stet build
+    tmp/main examples/pasteurizer.txt --out grid.svg
+
+Open grid.svg in a browser to see the diagram. To get the numbers as text, ask for the report:
+
+    tmp/main examples/pasteurizer.txt --report
+
+It prints this:
+
+    hot Pasteurized juice: 95 to 4 °C, cooler 779 kW
+    cold Fresh juice: 12 to 95 °C, heater 627 kW
+    exchanger Regenerator: 950 kW, hot 95 to 45 °C, cold 12 to 62 °C, gap 33 °C
+    recovered: 950 kW
+    heating: 627 kW, least 190 kW
+    cooling: 779 kW, least 342 kW
+    pinch: hot 95 °C, cold 85 °C
+
+So this plant reuses 950 kW, and still buys 627 kW of heating where 190 kW would do.
+[Heaters, coolers and the least](#heaters-coolers-and-the-least) explains the last three lines.
+
+There are three more examples. The first is a larger plant with a flagged exchanger, the second
+needs a bent link, and the third has a stream that's cooled past its target.
+
+    tmp/main examples/orange-juice.txt --out grid.svg
+    tmp/main examples/conflict.txt --minimum-gap 5 > grid.svg
+    tmp/main examples/targets.txt --report
+
+Without `--out`, the diagram or the report goes to standard output. Name the plant `-` to read it
+from standard input. The exit code is 0 if the diagram or the report was written, with or without
+warnings. It's 1 for a mistake in the plant, 2 for a wrong option or a plant file that can't be
+read, and 3 if the output couldn't be written.
+
+`--out` replaces an earlier diagram or report, but never a plant. It refuses the plant's own file,
+and any regular UTF-8 file with a line whose first word is `per-degree`, so even a plant with
+mistakes is safe. It then exits with 2, and leaves the file untouched. That's all that it goes by: a
+draft with no such line, or one that isn't in UTF-8, is replaced. Nor can it stop the shell's `>`.
+An `--out` file that can't be read might be a plant, so it's left alone, with exit code 3.
+
+## Describing a plant
+
+A `hot` or `cold` line names a stream, and the lines below it describe that stream.
+
 - `start` is a stream's starting temperature, and `per-degree` is the heat that it carries per degree.
 - `target` is optional, and is the temperature that the stream must end at. A hot stream's can't be
   above its start, nor a cold one's below. Without one, a stream ends where its exchangers leave it.
@@ -55,7 +99,15 @@ draft with no such line, or one that isn't in UTF-8, is replaced. Nor can it sto
 - A line ends at LF, CRLF, a lone CR, a vertical tab, a form feed, U+0085, U+2028 or U+2029. The
   line numbers in messages count them all.
 
+## Columns and bends
+
+Each stream meets its exchangers in the order that you listed. Exchangers with no stream in common
+can share a column. Where the streams' orders conflict, a link bends. A tangled plant may get more
+bends than the fewest possible: one of 26 exchangers got 11 where 10 would do.
+
 ## A minimum gap for one exchanger
+
+An exchanger may need a different minimum, as one on a gas does. Give it one with a `gap-for` line:
 
     gap-for Boiler economizer 30
 
@@ -79,6 +131,14 @@ After its last exchanger, a stream that's below its target gets a heater, and on
 drawn as a circle marked H or C. A hot stream that needs a heater, or a cold one that needs a cooler,
 is past its target. Its circle is amber, and standard error names it.
 
+The **least** heating and cooling are what you'd have to buy however you arranged your exchangers,
+as long as each kept the minimum gap. What you buy beyond that is what a redesign might save.
+
+The **pinch** is the temperature that stops you from saving more. Above it the plant is short of
+heat, and below it the plant has heat to spare. It's given twice, for the hot streams and for the
+cold ones, a minimum gap apart. If you buy more than the least, look for a heater below the pinch, a
+cooler above it, or an exchanger that moves heat across it.
+
 At a temperature T, the shortfall is the heat that cold streams take above T less the minimum gap,
 less the heat that hot streams give above T. The least heating is the largest shortfall, or 0. The
 least cooling is that, plus all that hot streams give, less all that cold ones take. The pinch is the
@@ -96,18 +156,8 @@ even one with no exchangers, this comes last:
 
     the least counts only heat already exchanged on 1 stream with no target
 
-`--report` gives text in place of the diagram. For the plant above, that's:
-
-    hot Pasteurized juice: 95 to 4 °C, cooler 779 kW
-    cold Fresh juice: 12 to 95 °C, heater 627 kW
-    exchanger Regenerator: 950 kW, hot 95 to 45 °C, cold 12 to 62 °C, gap 33 °C
-    recovered: 950 kW
-    heating: 627 kW, least 190 kW
-    cooling: 779 kW, least 342 kW
-    pinch: hot 95 °C, cold 85 °C
-
-If any stream has a target, the diagram's heading also has all the lines from "recovered" on. Each
-figure is exact until it's shown, so the rounded ones may not quite add up.
+If any stream has a target, the diagram's heading also has all the report's lines from "recovered"
+on. Each figure is exact until it's shown, so the rounded ones may not quite add up.
 
 ## What's proved and what's tested
 
@@ -115,7 +165,7 @@ Apart from the one about saving, the proofs begin with the streams, exchangers a
 were read from your file. They end with numbers, flags and positions. Reading the file, and writing
 the results as a diagram, a report or a warning, are only tested.
 
-**Proved,** for every plant:
+**These are proved for every plant:**
 - **The plant.** Once its lines are read, it's accepted just when each exchanger is on exactly one
   hot and one cold stream, with the same heat, and each `gap-for` line names an exchanger. It keeps
   every name, side, start, target, heat per degree, heat and order that was listed. An exchanger has
@@ -154,17 +204,24 @@ the results as a diagram, a report or a warning, are only tested.
   plant that the program would accept. A plant that another program saves there between that reading
   and the saving isn't covered.
 
-**Only tested:**
-- Reading the file and the options, the messages and the warnings, and saving what's written. That
-  includes the line endings, refusing a `gap-for` line that's a repeat or has no number, and keeping
-  a plant with mistakes from being replaced.
-- Writing the report, with its two lines about the least, and that the diagram agrees with it. Tests
-  compare both with an exact model.
-- That plants of up to 8 exchangers get the fewest bends possible. A large, tangled plant may get
-  more than the fewest, and the time that it takes has no proved limit.
-- Writing the SVG, with each name, number and flag at its proved position. Tests draw plants with
-  varied names and numbers, read the picture back, and compare it with an exact model.
-- That no label is covered or off the page, going by estimated text widths. The estimates are tested
-  against a real font with Arial's widths, and against DejaVu and Noto Color Emoji for the characters
-  that it lacks. Other fonts may come out wider.
-- That the rest of the program doesn't panic. Its indexes and sums are checked as it runs.
+**These are only tested:**
+- Tests cover reading the file and the options, the messages and the warnings, and saving what's
+  written. That includes the line endings, refusing a `gap-for` line that's a repeat or has no
+  number, keeping a plant with mistakes from being replaced, and exit code 3 for an `--out` file
+  that can't be read.
+- Tests compare the report, with its two lines about the least, against an exact model, and check
+  that the diagram agrees with it.
+- Tests check that plants of up to 8 exchangers get the fewest bends possible. A large, tangled
+  plant may get more than the fewest, and the time that it takes has no proved limit.
+- Tests check that the SVG has each name, number and flag at its proved position. They draw plants
+  with varied names and numbers, read the picture back, and compare it with an exact model.
+- Tests check that no label is covered or off the page, going by estimated text widths. The
+  estimates are tested against a real font with Arial's widths, and against DejaVu and Noto Color
+  Emoji for the characters that it lacks. Other fonts may come out wider.
+- Only tests check that the rest of the program doesn't panic. Its indexes and sums are checked as
+  it runs.
+
+To run the proofs and then the tests, use these commands:
+
+    stet prove --thorough
+    stet test --thorough --scripts

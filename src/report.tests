@@ -9,7 +9,7 @@ pub fn reported(text: Str, minimum_gap: NonNegative? = none) -> Text {
 }
 
 test "a report has the streams, the exchangers and the totals" {
-  expect reported(samples.pasteurizer()) == """
+  expect reported(each(samples.pasteurizer(), samples.pasteurizer_text)) == """
     hot Pasteurized juice: 95 to 4 °C, cooler 779 kW
     cold Fresh juice: 12 to 95 °C, heater 627 kW
     exchanger Regenerator: 950 kW, hot 95 to 45 °C, cold 12 to 62 °C, gap 33 °C

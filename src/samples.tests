@@ -3,6 +3,7 @@ import ./plant { Entry, Listing, NonNegative, Number, Plant, Positive, Side }
 import ./plant_file
 
 pub const orange_juice_text: Str = embed "../examples/orange-juice.txt"
+pub const pasteurizer_text: Str = embed "../examples/pasteurizer.txt"
 pub const targets_text: Str = embed "../examples/targets.txt"
 
 pub fn orange_juice() -> Plant { plant_file.parse(orange_juice_text).plant }
