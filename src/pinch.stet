@@ -38,7 +38,7 @@ pub spec fn excess(plant: Plant, minimum_gap: NonNegative, t: Fraction, heat: Fr
 
 // All that cold streams take, less all that hot ones give.
 pub spec fn net_need(plant: Plant) -> Int {
-  plant.streams.sum(stream => { held_at_end(plant, stream) - held_at_start(stream) })
+  plant.streams.sum(stream => held_at_end(plant, stream) - held_at_start(stream))
 }
 
 spec fn is_above(a: Fraction, b: Fraction) -> Bool {

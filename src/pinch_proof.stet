@@ -78,7 +78,7 @@ proof fn add_up_in_pairs(
     == plant.streams[..count].sum(stream => share(plant, stream, minimum_gap, t))
   claim slope_of(kinks) == 0
   claim net_of(kinks)
-    == plant.streams[..count].sum(stream => { held_at_end(plant, stream) - held_at_start(stream) })
+    == plant.streams[..count].sum(stream => held_at_end(plant, stream) - held_at_start(stream))
 
   if count > 0 {
     (earlier, start, end) = (kinks[..2 * count - 2], kinks[2 * count - 2], kinks[2 * count - 1])

@@ -37,6 +37,8 @@ pub fn heats_along(plant: Plant, index: Size) -> List<Integer> {
   var heats: List<Integer> = [heat_at(stream, stream.start)]
   for done, id in stream.exchangers {
     invariant heats.size == done + 1
+
+    // The heats so far are right.
     invariant every count, heat in heats { heat.value() == held_after(plant, stream, count) }
 
     moved = Integer.from_int(plant.exchangers[id].heat.units).mul_int(units_in_one)
